@@ -1,0 +1,3 @@
+# By the Last Doorstep
+
+A game of steering a rumor from door to door, for the terminal.

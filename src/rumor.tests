@@ -1,0 +1,26 @@
+test "a rumor reads as a sentence" {
+  rumor = Rumor {
+    who: Person { villager: :baker },
+    deed: :hugged,
+    whom: Person { villager: :goat, kin: :granny },
+    place: :mill,
+    times: :exactly(2),
+  }
+
+  expect rumor.sentence() == "The baker hugged the goat's granny at the mill twice."
+}
+
+expect Times.counted(12).text() == "a dozen times"
+expect Times.counted(13).text() == "countless times"
+
+test "rumors that differ never read the same" (a: Rumor, b: Rumor) {
+  for other in [
+    Rumor { ..a, who: b.who },
+    Rumor { ..a, deed: b.deed },
+    Rumor { ..a, whom: b.whom },
+    Rumor { ..a, place: b.place },
+    Rumor { ..a, times: b.times },
+  ] {
+    expect (a.sentence() == other.sentence()) == (a == other)
+  }
+}
