@@ -1,0 +1,63 @@
+// One rumor's way down the street. A Round holds only what every player can see, so it doesn't know
+// who has which card.
+import ./deal { Deal, is_walkable, route_length }
+import ./neighbors { Neighbor, follow, passed_along }
+import ./rumor { Rumor }
+
+pub type PlayerCount = Int where 2 <= it <= 3
+pub type Refusal = round_is_over | not_on_street | already_heard
+
+// A seat is a player's position at the table, from 0.
+pub type Round {
+  pub readonly deal: Deal,
+  pub readonly player_count: PlayerCount,
+  pub readonly first_seat: Size,
+  pub readonly route: List<Neighbor>,
+} where first_seat < player_count
+  claim @route.size <= route_length and is_walkable(@route, @deal.street)
+
+pub fn Round.new(take deal: Deal, player_count: PlayerCount, first_seat: Size) -> Round {
+  require first_seat < player_count
+
+  Round { deal, player_count, first_seat, route: [] }
+}
+
+pub fn Round.rumor(self) -> Rumor {
+  claim result == passed_along(@deal.opening, @route)
+
+  follow(@deal.opening, @route)
+}
+
+pub fn Round.is_over(self) -> Bool { @route.size == route_length }
+
+// Who makes a knock. The round's first knock is number 0.
+pub fn Round.seat_at(self, knock: Size) -> Size { (@first_seat + knock) % @player_count }
+
+pub fn Round.seat_to_knock(self) -> Size { @seat_at(@route.size) }
+
+pub proof fn knocks_are_shared_evenly(round: Round, seat: Size) {
+  require seat < round.player_count
+
+  claim range_list(0, route_length).count(knock => round.seat_at(knock) == seat)
+      * round.player_count
+    == route_length
+}
+
+// The neighbors who haven't heard the rumor, in the order of the street.
+pub fn Round.open_doors(self) -> List<Neighbor> {
+  @deal.street.filter(neighbor => not @route.has(neighbor))
+}
+
+pub fn Round.knock(edit self, neighbor: Neighbor) {
+  claim succeeds
+    == (old @route.size < 6 and @deal.street.has(neighbor) and not (old @route).has(neighbor))
+  claim if fails { identical(self, old self) }
+  claim if succeeds { @route == old @route + [neighbor] }
+  claim if succeeds { @rumor() == neighbor.retell((old self).rumor()) }
+  claim identical(@deal, old @deal)
+
+  if @is_over() { fail Refusal.round_is_over }
+  if not @deal.street.has(neighbor) { fail Refusal.not_on_street }
+  if @route.has(neighbor) { fail Refusal.already_heard }
+  @route.push(neighbor)
+}

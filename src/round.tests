@@ -1,0 +1,35 @@
+import random
+
+fn fresh(seed: Int, player_count: PlayerCount = 2, first_seat: Size = 0) -> Round {
+  var rng = random.new(seed)
+  Round.new(Deal.new(edit rng), player_count, first_seat)
+}
+
+test "knocking along a card's route makes it come true" (seed: Int) {
+  for card in fresh(seed).deal.cards {
+    var round = fresh(seed)
+    for neighbor in card.route { round.knock(neighbor) }
+    expect round.is_over()
+    expect round.rumor() == card.aim
+  }
+}
+
+test "a refused knock says why" {
+  var round = fresh(1)
+  street = round.deal.street
+  stranger =
+    Neighbor.all.first_where(neighbor => not street.has(neighbor)) else panic("no stranger")
+  expect round.knock(stranger) fails :not_on_street
+
+  round.knock(street[0])
+  expect round.knock(street[0]) fails :already_heard
+  expect round.open_doors() == street[1..]
+
+  for neighbor in street[1..6] { round.knock(neighbor) }
+  expect round.knock(street[6]) fails :round_is_over
+}
+
+test "turns go round the table from the first seat" {
+  round = fresh(1, player_count: 3, first_seat: 2)
+  expect List.filled_by(6, knock => round.seat_at(knock)) == [2, 0, 1, 2, 0, 1]
+}
