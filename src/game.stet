@@ -1,0 +1,98 @@
+// A whole game: the players, their secret cards and their scores, over several rounds.
+import random { Rng }
+import ./deal { Card, CardIndex, Deal, card_count }
+import ./gossip { Wits }
+import ./neighbors { Neighbor }
+import ./round { Round }
+import ./score
+
+pub type Mind = human | gossip(Wits)
+pub data Player { name: Text, mind: Mind }
+
+pub type Game {
+  pub readonly players: List<Player>,
+  pub readonly round_count: Int,
+  pub readonly round_number: Int,
+  pub readonly round: Round,
+  pub readonly hands: List<CardIndex>,  // each seat's secret card
+  pub readonly totals: List<Int>,
+  rng: Rng,
+}
+  claim @players.size == @round.player_count
+  claim @hands.size == @players.size and @totals.size == @players.size
+  claim @hands.all_distinct(card => card)
+
+pub fn Game.new(take players: List<Player>, round_count: Int, seed: Int) -> Game {
+  require 2 <= players.size <= 3, round_count >= 1
+  claim result.totals.all(total => total == 0)
+
+  var rng = random.new(seed)
+  round = Round.new(Deal.new(edit rng), players.size, first_seat: 0)
+  hands = draw_hands(edit rng, players.size)
+  totals = List.filled(players.size, 0)
+  Game { players, round_count, round_number: 1, round, hands, totals, rng }
+}
+
+fn draw_hands(edit rng: Rng, player_count: Size) -> List<CardIndex> {
+  require player_count <= card_count
+  claim result.size == player_count and result.all_distinct(card => card)
+
+  deck: List<CardIndex> = List.filled_by(card_count, card => card)
+  rng.sample(deck, player_count)
+}
+
+pub fn Game.card_of(self, seat: Size) -> read Card { @round.deal.cards[@hands[seat]] }
+
+// What the seat's card scores against the rumor as it stands.
+pub fn Game.points_of(self, seat: Size) -> Int { score.points(@card_of(seat).aim, @round.rumor()) }
+
+// Knocks for the player whose turn it is, whether that's a human or a gossip.
+pub fn Game.knock(edit self, neighbor: Neighbor) {
+  claim if fails { identical(self, old self) }
+  claim succeeds == (not (old @round).is_over() and (old @round).open_doors().has(neighbor))
+  claim if succeeds { @round.route == old @round.route + [neighbor] }
+  claim @hands == old @hands and identical(@round.deal, old @round.deal)
+  claim if succeeds {
+    every seat, total in @totals {
+      total - (old @totals)[seat]
+        == if @round.is_over() { score.points(@card_of(seat).aim, @round.rumor()) } else { 0 }
+    }
+  }
+
+  @round.knock(neighbor)
+  if @round.is_over() {
+    @totals = List.filled_by(@players.size, seat => @totals[seat] + @points_of(seat))
+  }
+}
+
+// Where a gossip would knock, if it had the current turn.
+pub fn Game.gossip_door(self, wits: Wits) -> Neighbor {
+  gossip.choose_door(@round, @hands[@round.seat_to_knock()], wits)
+}
+
+// Give the rivals other cards, or change what later rounds will deal, and a gossip does the same.
+pub proof fn gossips_never_peek(a: Game, b: Game, wits: Wits) {
+  require identical(a.round, b.round)
+  require a.hands[a.round.seat_to_knock()] == b.hands[b.round.seat_to_knock()]
+
+  claim a.gossip_door(wits) == b.gossip_door(wits)
+}
+
+pub fn Game.is_over(self) -> Bool { @round.is_over() and @round_number == @round_count }
+
+// The last knock is the strongest, so the first knock moves on by a seat each round.
+pub fn Game.start_next_round(edit self) {
+  require @round.is_over(), not @is_over()
+  claim @totals == old @totals
+
+  first_seat = @round.seat_at(1)
+  @round = Round.new(Deal.new(edit @rng), @round.player_count, first_seat)
+  @hands = draw_hands(edit @rng, @players.size)
+  @round_number += 1
+}
+
+// The seats with the highest total.
+pub fn Game.leaders(self) -> List<Int> {
+  seats = List.filled_by(@totals.size, seat => seat)
+  seats.filter(seat => @totals.all(total => total <= @totals[seat]))
+}
