@@ -41,6 +41,8 @@ fn draw_hands(edit rng: Rng, player_count: Size) -> List<CardIndex> {
   rng.sample(deck, player_count)
 }
 
+pub fn Game.human_count(self) -> Int { @players.count(player => player.mind is :human) }
+
 pub fn Game.card_of(self, seat: Size) -> read Card { @round.deal.cards[@hands[seat]] }
 
 // What the seat's card scores against the rumor as it stands.

@@ -1,5 +1,5 @@
 // These tests run the real main on a simulated machine.
-import server/scenarios { CommandResult, run_command }
+import server/scenarios { CommandResult, becomes_true, run_command, start_command }
 import ./neighbors { Neighbor }
 
 fn run_game(arguments: Str, input: Str = "") -> CommandResult {
@@ -29,13 +29,13 @@ fn expect_every_retelling(transcript: Str, seed: Int) {
 
 test "gossips play a round, and every retelling is printed in full" with scenarios {
   seed = each(0..3)
-  outcome = run_game("--rounds 1 --seed {seed}")
+  outcome = run_game("--watch --rounds 1 --seed {seed}")
   expect outcome.exit_code == 0 and outcome.stderr == ""
   expect_every_retelling(outcome.stdout, seed)
 }
 
 test "the reveal explains each score, and a tie is shared" with scenarios {
-  expect run_game("--rounds 1 --seed 3").stdout.ends_with("""
+  expect run_game("--watch --rounds 1 --seed 3").stdout.ends_with("""
     Mrs. Prattle mutters, "Old Tattle has card E, I'd wager."
     Old Tattle mutters, "Mrs. Prattle has card D, or I'll eat my hat."
     By the last doorstep, the whole village knows it:
@@ -54,4 +54,60 @@ test "the reveal explains each score, and a tie is shared" with scenarios {
     Mrs. Prattle and Old Tattle share the win.
 
     """)
+}
+
+// With seed 3, the street is Cuthbert, Sid, Gus, Opal, Colin, Vera, Nell, Thea and Hal.
+test "a person plays a round against a gossip" with scenarios {
+  outcome = run_game("--rounds 1 --seed 3", input: "5\nhal\r\n4")
+  expect outcome.exit_code == 0
+  expect_every_retelling(outcome.stdout, 3)
+  expect outcome.stdout.contains("""
+    --- Knock 3 of 6: Newcomer ---
+    Rumor:  The miller's cousin bit the baker at the forge three times.
+    Card D: The goat's cousin hugged the miller in the barn six times.
+      #  Door  Habit                           Pts  Would say
+      2  Sid   swaps the two people            0    the baker / the miller's cousin
+      3  Gus   makes the goat the victim       0    the goat
+      4  Opal  swears to the opposite deed     0    kissed
+      6  Vera  moves it to the victim's home   0    in the bakery
+      7  Nell  moves it to the next place      0    at the manor
+      8  Thea  adds three to the number        1    six times
+      9  Hal   halves the number, rounding up  0    twice
+    """)
+  expect outcome.stdout.ends_with(
+    "Scores: Newcomer 0, Mrs. Prattle 3\nMrs. Prattle wins, and is the talk of the village.\n"
+  )
+}
+
+test "mistakes and questions are answered, and don't use up a turn" with scenarios {
+  input = "5\n5\ncuthbert\ndot\n10\nnonsense\nhelp\nboard\n\nhal\n4\n"
+  printed = run_game("--rounds 1 --seed 3", input: input).stdout
+  expect printed.contains("Colin has heard it already")
+  expect printed.contains("Cuthbert has heard it already")
+  expect printed.contains("Dot doesn't live on this street.")
+  expect printed.count("That's neither a door nor a command.") == 2
+  expect printed.contains("On your turn, type:")
+  expect printed.count("The cards on the notice board:") == 2
+  expect printed.count("--- Knock") == 6
+  expect printed.contains("Scores: Newcomer 0, Mrs. Prattle 3\n")
+}
+
+test "quitting, or the end of input, leaves politely and reveals nothing" with scenarios {
+  outcome = run_game("--seed 3", input: each("", "quit\n5\n", "5\n"))
+  expect outcome.exit_code == 0 and outcome.stdout.ends_with("Goodbye.\n")
+  expect not outcome.stdout.contains("holds card")
+}
+
+test "a player can quit between rounds" with scenarios {
+  printed = run_game("--seed 3", input: "5\nhal\n4\nquit\n").stdout
+  expect printed.ends_with("next rumor.\nThe rumor dies on the doorstep. Goodbye.\n")
+}
+
+test "a question is printed before the game waits for its answer" with scenarios {
+  scenarios.run(main, autostart: false, () => {
+    process = start_command("--seed 3")
+    expect becomes_true(1s, () => process.stdout().contains("which door?"))
+    process.type_text("quit\n")
+    expect process.wait_for_exit(1m) == 0
+  })
 }

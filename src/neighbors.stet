@@ -12,7 +12,7 @@ pub table Neighbor | title: Str | topic: Topic | habit: Str {
   gus              | "Gus"      | :people      | "makes the goat the victim"
   rosie            | "Rosie"    | :deed        | "warms the deed by a step"
   colin            | "Colin"    | :deed        | "cools the deed by a step"
-  opal             | "Opal"     | :deed        | "tells the opposite deed"
+  opal             | "Opal"     | :deed        | "swears to the opposite deed"
   nell             | "Nell"     | :place       | "moves it to the next place"
   homer            | "Homer"    | :place       | "moves it to the culprit's home"
   vera             | "Vera"     | :place       | "moves it to the victim's home"

@@ -1,25 +1,35 @@
 // Runs a game at the terminal, a whole line at a time.
+import io
+import ./command
 import ./game { Game }
+import ./gossip { Wits }
+import ./help
 import ./screen
 
+// A player quit, or the input ended.
+pub type Abandoned {}
+
 pub fn run(edit game: Game) {
+  var input = io.stdin()
   loop {
-    play_round(edit game)
+    play_round(edit game, edit input)
     if game.is_over() { break }
+    if game.human_count() > 0 { pause(edit input, "\nPress Enter for the next rumor.") }
     game.start_next_round()
   }
 
   Console.print(screen.verdict(game))
 }
 
-fn play_round(edit game: Game) {
+fn play_round(edit game: Game, edit input: io.Reader) {
   Console.print("\n{screen.round_start(game)}")
   while not game.round.is_over() {
     Console.print("\n{screen.turn_start(game)}")
-    seat = game.round.seat_to_knock()
-    :gossip(wits) = game.players[seat].mind else panic("only gossips play so far")
-    mutter(game, seat)
-    game.knock(game.gossip_door(wits)) catch _ { panic("a gossip picks an open door") }
+    match game.players[game.round.seat_to_knock()].mind {
+      :human => human_turn(edit game, edit input)
+      :gossip(wits) => gossip_turn(edit game, wits)
+    }
+
     Console.print(screen.retelling(game))
   }
 
@@ -28,8 +38,46 @@ fn play_round(edit game: Game) {
   Console.print(screen.round_end(game))
 }
 
+// Answers the player's commands until they make a knock that's allowed.
+fn human_turn(edit game: Game, edit input: io.Reader) {
+  Console.print(screen.doors(game))
+  loop {
+    line = ask(edit input, screen.prompt(game))
+    match command.parse(line, game.round.deal.street) {
+      none => Console.print("That's neither a door nor a command. Type help to see them.")
+      some(:look) => Console.print(screen.doors(game))
+      some(:board) => Console.print(screen.board(game.round))
+      some(:help) => Console.print(help.rules())
+      some(:quit) => fail Abandoned {}
+      some(:knock(neighbor)) => {
+        game.knock(neighbor) catch reason {
+          Console.print(screen.refusal(reason, neighbor))
+          continue
+        }
+
+        return
+      }
+    }
+  }
+}
+
+fn gossip_turn(edit game: Game, wits: Wits) {
+  mutter(game, game.round.seat_to_knock())
+  game.knock(game.gossip_door(wits)) catch _ { panic("a gossip picks an open door") }
+}
+
 fn mutter(game: Game, seat: Size) {
   if game.players[seat].mind is :gossip(:sharp) {
     for line in screen.suspicions(game, seat) { Console.print(line) }
   }
+}
+
+fn ask(edit input: io.Reader, question: Str) -> Text {
+  Console.print(question)
+  line = input.read_line() else fail Abandoned {}
+  line.utf8_lossy()
+}
+
+fn pause(edit input: io.Reader, message: Str) {
+  if command.parse(ask(edit input, message), street: []) is some(:quit) { fail Abandoned {} }
 }

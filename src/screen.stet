@@ -1,12 +1,18 @@
 // The words that the game prints. Each function returns whole lines, without a final newline.
+import unicode
 import ./deal { CardIndex, route_length }
 import ./game { Game }
 import ./neighbors { Neighbor }
-import ./round { Round }
+import ./round { Refusal, Round }
+import ./rumor { Rumor }
 import ./score { Part }
 import ./suspicion
 
 fn letter(card: CardIndex) -> Str { "ABCDEF"[card..card + 1] }
+
+fn indented_table(rows: [List<Text>]) -> Text {
+  unicode.format_table(rows, []).lines().map(line => "  {line}").join("\n")
+}
 
 fn route_names(route: [Neighbor]) -> Text { route.map(neighbor => neighbor.title).join(", ") }
 
@@ -33,6 +39,55 @@ pub fn secret_card(game: Game, seat: Size) -> Text {
 pub fn turn_start(game: Game) -> Text {
   player = game.players[game.round.seat_to_knock()]
   "--- Knock {game.round.route.size + 1} of {route_length}: {player.name} ---"
+}
+
+fn words(part: Part, rumor: Rumor) -> Text {
+  match part {
+    :who => rumor.who.text()
+    :deed => rumor.deed.name
+    :whom => rumor.whom.text()
+    :place => rumor.place.text
+    :times => rumor.times.text()
+  }
+}
+
+// The new words in a retelling.
+fn changes(heard: Rumor, told: Rumor) -> Text {
+  changed = Part.all.filter(part => not part.matches(heard, told))
+  if changed.is_empty() { return "(no change)" }
+  changed.map(part => words(part, told)).join(" / ")
+}
+
+// The choice before the player whose turn it is. A door keeps its number all round.
+pub fn doors(game: Game) -> Text {
+  rumor = game.round.rumor()
+  seat = game.round.seat_to_knock()
+  aim = game.card_of(seat).aim
+  var rows: List<List<Text>> = [["#", "Door", "Habit", "Pts", "Would say"]]
+  for at, neighbor in game.round.deal.street {
+    if game.round.route.has(neighbor) { continue }
+    told = neighbor.retell(rumor)
+    points = score.points(aim, told)
+    rows.push(["{at + 1}", neighbor.title, neighbor.habit, "{points}", changes(rumor, told)])
+  }
+
+  """
+    Rumor:  {rumor.sentence()}
+    Card {letter(game.hands[seat])}: {aim.sentence()}
+    {indented_table(rows)}
+    """
+}
+
+pub fn prompt(game: Game) -> Text {
+  "{game.players[game.round.seat_to_knock()].name}, which door? (a number, board, help or quit)"
+}
+
+pub fn refusal(reason: Refusal, neighbor: Neighbor) -> Text {
+  match reason {
+    :round_is_over => "The rumor stops at the sixth door, before it reaches {neighbor.title}."
+    :not_on_street => "{neighbor.title} doesn't live on this street."
+    :already_heard => "{neighbor.title} has heard it already, and won't listen twice."
+  }
 }
 
 // Reports the knock that was just made.

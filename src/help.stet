@@ -1,0 +1,36 @@
+// The rules of the game, in the player's words.
+import ./rumor { Deed, Place, Villager }
+
+pub const introduction = """
+  A rumor is going round. Take turns choosing which neighbor hears it next.
+  Each has a habit of getting it wrong, and hears it only once. After six doors,
+  you score a point for each part of the sentence that matches your secret card.
+  Type help on your turn for the details.
+  """
+
+pub fn rules() -> Text {
+  places = Place.all.map(place => place.name).join(", ")
+  homes = Villager.all.map(villager => "{villager.name}/{villager.home.name}").join(", ")
+  """
+    A rumor has five parts: culprit, deed, victim, place and number. When the sixth
+    neighbor has retold it, each part that matches your card is worth 1 point, and
+    a word-for-word match is worth 7. The baker's cousin doesn't match the baker.
+    Each player holds a different card from the notice board, and every card can
+    come true by some route. Gossips guess your card from your knocks, so bluff.
+
+    Deeds, from cold to warm: {Deed.all.map(deed => deed.name).join(", ")}.
+      A step past either end changes nothing.
+      Opposites: bit/kissed, chased/hugged, snubbed/greeted.
+    Places, in a ring: {places}.
+    Homes, which relatives share:
+      {homes}.
+    A cousin or a granny replaces any relative who was named before.
+    A number above a dozen becomes "countless", and stays so.
+
+    On your turn, type:
+      4, or Sid     knock at that door
+      look          show the rumor and the open doors, with the points you'd have
+      board         show the cards on the notice board
+      quit          leave the game
+    """
+}
