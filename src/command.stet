@@ -1,7 +1,7 @@
 // Reads what a player types on their turn.
 import ./neighbors { Neighbor }
 
-pub type Command = knock(Neighbor) | look | board | help | quit
+pub type Command = knock(Neighbor) | imagine(List<Neighbor>) | look | board | help | quit
 
 // A door is named by its neighbor, or by its number on the street, from 1.
 fn parse_door(word: Str, street: [Neighbor]) -> Neighbor? {
@@ -12,11 +12,17 @@ fn parse_door(word: Str, street: [Neighbor]) -> Neighbor? {
 // Returns none if the line isn't a command.
 pub fn parse(line: Str, street: [Neighbor]) -> Command? {
   lowered = line.lower_ascii()
-  match lowered.words().list() {
+  words = lowered.words().list()
+  match words {
     [] | ["look"] => :look
     ["board"] => :board
     ["help"] | ["?"] => :help
     ["quit"] => :quit
+    ["try", _, ..] => {
+      var route = List<Neighbor>()
+      for word in words[1..] { route.push(try parse_door(word, street)) }
+      :imagine(route)
+    }
     [door] => :knock(try parse_door(door, street))
     else => none
   }

@@ -4,11 +4,14 @@ expect parse("1", street) == :knock(:sid)
 expect parse(" 3\t", street) == :knock(:dot)
 expect parse("GUS", street) == :knock(:gus)
 expect parse("Quit", street) == :quit
+expect parse("try 3 sid", street) == :imagine([:dot, :sid])
 expect parse("", street) == :look
 
 test "a line that names no door is no command" {
-  expect parse(each("0", "4", "-1", "1 2", "1.", "99999999999999999999999", "sidney"), street)
-    is none
+  expect parse(
+    each("0", "4", "-1", "1 2", "1.", "99999999999999999999999", "sidney", "try", "try 1 4"),
+    street,
+  ) is none
 }
 
 test "every neighbor can be named as the screen shows them" {

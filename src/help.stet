@@ -29,6 +29,7 @@ pub fn rules() -> Text {
 
     On your turn, type:
       4, or Sid     knock at that door
+      try 4 1 7     see what those doors would do in that order, without knocking
       look          show the rumor and the open doors, with the points you'd have
       board         show the cards on the notice board
       quit          leave the game

@@ -111,3 +111,16 @@ test "a question is printed before the game waits for its answer" with scenarios
     expect process.wait_for_exit(1m) == 0
   })
 }
+
+test "try composes habits by the rules of the round, and knocks at no door" with scenarios {
+  input = "try thea opal gus vera sid cuthbert\ntry 8 8\ntry 1 2 3 4 5 6 7\n5\nhal\n4\n"
+  printed = run_game("--rounds 1 --seed 3", input: input).stdout
+  expect printed.contains("""
+    Cuthbert would say:
+      The goat's cousin hugged the miller in the barn six times.
+    That would be worth 7 points to you.
+    """)
+  expect printed.contains("six times.\nThea has heard it already")
+  expect printed.contains("The rumor stops at the sixth door, before it reaches Nell.")
+  expect printed.contains("Scores: Newcomer 0, Mrs. Prattle 3\n")
+}

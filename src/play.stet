@@ -46,6 +46,7 @@ fn human_turn(edit game: Game, edit input: io.Reader) {
     match command.parse(line, game.round.deal.street) {
       none => Console.print("That's neither a door nor a command. Type help to see them.")
       some(:look) => Console.print(screen.doors(game))
+      some(:imagine(route)) => Console.print(screen.imagined(game, route))
       some(:board) => Console.print(screen.board(game.round))
       some(:help) => Console.print(help.rules())
       some(:quit) => fail Abandoned {}

@@ -79,7 +79,19 @@ pub fn doors(game: Game) -> Text {
 }
 
 pub fn prompt(game: Game) -> Text {
-  "{game.players[game.round.seat_to_knock()].name}, which door? (a number, board, help or quit)"
+  "{game.players[game.round.seat_to_knock()].name}, which door? (a number, try, board, help or quit)"
+}
+
+// What would happen if these were the next doors, whoever knocked at them.
+pub fn imagined(game: Game, doors_ahead: [Neighbor]) -> Text {
+  var round = copy game.round, text = ""
+  for neighbor in doors_ahead {
+    round.knock(neighbor) catch reason { return text + refusal(reason, neighbor) }
+    text += "{neighbor.title} would say:\n  {round.rumor().sentence()}\n"
+  }
+
+  points = score.points(game.card_of(game.round.seat_to_knock()).aim, round.rumor())
+  "{text}That would be worth {points.with_noun("point", "points")} to you."
 }
 
 pub fn refusal(reason: Refusal, neighbor: Neighbor) -> Text {
