@@ -1,33 +1,41 @@
 import cli
 import io
-import ./game { Game, Player }
+import ./game { Game }
+import ./gossip { Wits }
 import ./help
 import ./play
+import ./seating { GossipCount }
 
 type RoundCount = Int where it >= 1
 
 // By the Last Doorstep: steer a rumor from door to door until it matches your secret card.
 data Options {
-  rounds: RoundCount = 4,  // how many rumors to spread
-  watch: Bool,             // let the gossips play by themselves
-  seed: Int?,              // deal the same game again
-}
+  names: List<Text>,      // the people who are playing
+  gossips: GossipCount?,  // how many computer players join (default: enough to make two players)
+  easy: Bool,             // play against dozy gossips, who don't try to thwart you
+  watch: Bool,            // let the gossips play by themselves
+  rounds: RoundCount?,    // how many rumors to spread (default: two for each player)
+  seed: Int?,             // deal the same game again
+} where not watch or names.is_empty(), "--watch takes no names"
 
-Options is cli.Cli {}
+Options is cli.Cli { names as "NAME" }
 
 fn main() -> u8 {
   options = cli.read<Options>("doorstep") catch e { return cli.report(e) }
-  players = if options.watch {
-    ["Mrs. Prattle", "Old Tattle"].map(name => Player { name, mind: :gossip(:sharp) })
+  names: List<Text> = if options.names.is_empty() and not options.watch {
+    ["Newcomer"]
   } else {
-    [
-      Player { name: "Newcomer", mind: :human },
-      Player { name: "Mrs. Prattle", mind: :gossip(:sharp) },
-    ]
+    options.names
   }
 
+  wits = if options.easy { Wits.dozy } else { Wits.sharp }
+  players = seating.arrange(names, options.gossips, wits) catch problem {
+    return cli.report(cli.invalid("doorstep", problem.message))
+  }
+
+  round_count = options.rounds else (2 * players.size)
   seed = options.seed else Random.below(1_000_000)
-  var game = Game.new(players, options.rounds, seed)
+  var game = Game.new(players, round_count, seed)
   Console.print("BY THE LAST DOORSTEP (seed {seed})\n{help.introduction}")
   play.run(edit game) catch e {
     match e {

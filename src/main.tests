@@ -1,5 +1,6 @@
 // These tests run the real main on a simulated machine.
 import server/scenarios { CommandResult, becomes_true, run_command, start_command }
+import ./game { Player }
 import ./neighbors { Neighbor }
 
 fn run_game(arguments: Str, input: Str = "") -> CommandResult {
@@ -123,4 +124,20 @@ test "try composes habits by the rules of the round, and knocks at no door" with
   expect printed.contains("six times.\nThea has heard it already")
   expect printed.contains("The rumor stops at the sixth door, before it reaches Nell.")
   expect printed.contains("Scores: Newcomer 0, Mrs. Prattle 3\n")
+}
+
+test "three dozy gossips play two rounds each, and voice no suspicions" with scenarios {
+  printed = run_game("--watch --gossips 3 --easy --seed 1").stdout
+  expect printed.contains("=== Round 6 of 6 ===") and not printed.contains("mutters")
+  for name in ["Mrs. Prattle", "Old Tattle", "Miss Natter"] {
+    expect printed.count("{name} tells ") == 12
+    expect printed.count("Knock 6 of 6: {name}") == 2
+  }
+}
+
+test "a table that can't play is refused" with scenarios {
+  outcome = run_game(each("Ann --gossips 0", "--gossips 4", "Ann ann", "--watch Ann", "--rounds 0"))
+  expect outcome.exit_code == 2
+    and outcome.stdout == ""
+    and outcome.stderr.starts_with("doorstep: ")
 }

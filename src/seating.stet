@@ -1,0 +1,35 @@
+// Decides who sits at the table.
+import unicode
+import ./game { Player }
+import ./gossip { Wits }
+
+pub type GossipCount = Int where 0 <= it <= 3
+
+const gossip_names: List<Text> = ["Mrs. Prattle", "Old Tattle", "Miss Natter"]
+
+pub table Problem | message: LogLine {
+  wrong_count     | "the game is for two or three players, counting the gossips"
+  bad_name        | "a name can't be blank or have control characters"
+  name_taken      | "two players have the same name"
+}
+
+// Seats the people, and then the gossips. With no count given, gossips fill the table up to two.
+pub fn arrange(names: [Text], gossip_count: GossipCount?, wits: Wits) -> List<Player> {
+  claim if succeeds { 2 <= result.size <= 3 }
+
+  gossips = gossip_names[..gossip_count else max(2 - names.size, 0)]
+  players = names.map(name => Player { name: unicode.trim(name), mind: :human })
+    + gossips.map(name => Player { name, mind: :gossip(wits) })
+  if not (2 <= players.size <= 3) { fail Problem.wrong_count }
+
+  var taken = Set<Text>()
+  for player in players {
+    if player.name.is_empty() or player.name.chars.any(c => c.is_unsafe_to_print()) {
+      fail Problem.bad_name
+    }
+
+    if not taken.add(unicode.name_key(player.name)) { fail Problem.name_taken }
+  }
+
+  players
+}
