@@ -5,6 +5,7 @@ expect parse(" 3\t", street) == :knock(:dot)
 expect parse("GUS", street) == :knock(:gus)
 expect parse("Quit", street) == :quit
 expect parse("try 3 sid", street) == :imagine([:dot, :sid])
+expect parse("card", street) == :card
 expect parse("", street) == :look
 
 test "a line that names no door is no command" {

@@ -43,6 +43,9 @@ fn draw_hands(edit rng: Rng, player_count: Size) -> List<CardIndex> {
 
 pub fn Game.human_count(self) -> Int { @players.count(player => player.mind is :human) }
 
+// With several people at one screen, nothing that's left on it may give a card away.
+pub fn Game.is_screen_shared(self) -> Bool { @human_count() > 1 }
+
 pub fn Game.card_of(self, seat: Size) -> read Card { @round.deal.cards[@hands[seat]] }
 
 // What the seat's card scores against the rumor as it stands.

@@ -30,7 +30,8 @@ pub fn rules() -> Text {
     On your turn, type:
       4, or Sid     knock at that door
       try 4 1 7     see what those doors would do in that order, without knocking
-      look          show the rumor and the open doors, with the points you'd have
+      look          show the rumor and the open doors
+      card          show your secret card
       board         show the cards on the notice board
       quit          leave the game
     """

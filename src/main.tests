@@ -141,3 +141,24 @@ test "a table that can't play is refused" with scenarios {
     and outcome.stdout == ""
     and outcome.stderr.starts_with("doorstep: ")
 }
+
+test "people who share a screen see their cards in private" with scenarios {
+  input = "\n\n\n\n" + "1\ntry 2\ncard\n\n\n2\n3\n4\n5\n6\n"
+  printed = run_game("Ann Bob --rounds 1 --seed 3", input: input).stdout
+  expect_every_retelling(printed, 3)
+
+  (during_play, _) = printed.cut_text("By the last doorstep, the whole")
+  hiding = "Press Enter to hide it.\n" + "\n".repeat(100)
+  expect during_play.count(
+    "looked away.\nAnn holds card D:\n  The goat's cousin hugged the miller in the barn six times.\n{hiding}"
+  ) == 1
+  expect during_play.count(
+    "looked away.\nBob holds card E:\n  The baker hugged the miller's cousin in the church twice.\n{hiding}"
+  ) == 2
+  expect during_play.count("holds card") == 3
+  for giveaway in ["Card ", "Pts", "worth"] { expect not during_play.contains(giveaway) }
+}
+
+test "a person who plays alone sees their card at once" with scenarios {
+  expect run_game("--seed 3", input: "card\n").stdout.contains("quit)\nNewcomer holds card D:\n")
+}

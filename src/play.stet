@@ -9,6 +9,9 @@ import ./screen
 // A player quit, or the input ended.
 pub type Abandoned {}
 
+// Enough blank lines to scroll a secret off a tall terminal.
+const lines_to_hide = 100
+
 pub fn run(edit game: Game) {
   var input = io.stdin()
   loop {
@@ -22,6 +25,12 @@ pub fn run(edit game: Game) {
 }
 
 fn play_round(edit game: Game, edit input: io.Reader) {
+  if game.is_screen_shared() {
+    for seat, player in game.players {
+      if player.mind is :human { show_card(game, seat, edit input) }
+    }
+  }
+
   Console.print("\n{screen.round_start(game)}")
   while not game.round.is_over() {
     Console.print("\n{screen.turn_start(game)}")
@@ -47,6 +56,10 @@ fn human_turn(edit game: Game, edit input: io.Reader) {
       none => Console.print("That's neither a door nor a command. Type help to see them.")
       some(:look) => Console.print(screen.doors(game))
       some(:imagine(route)) => Console.print(screen.imagined(game, route))
+      some(:card) => {
+        show_card(game, game.round.seat_to_knock(), edit input)
+        if game.is_screen_shared() { Console.print(screen.doors(game)) }
+      }
       some(:board) => Console.print(screen.board(game.round))
       some(:help) => Console.print(help.rules())
       some(:quit) => fail Abandoned {}
@@ -60,6 +73,18 @@ fn human_turn(edit game: Game, edit input: io.Reader) {
       }
     }
   }
+}
+
+fn show_card(game: Game, seat: Size, edit input: io.Reader) {
+  if not game.is_screen_shared() {
+    Console.print(screen.secret_card(game, seat))
+    return
+  }
+
+  pause(edit input, "\n{game.players[seat].name}, press Enter when the others have looked away.")
+  Console.print(screen.secret_card(game, seat))
+  pause(edit input, "Press Enter to hide it.")
+  for _ in 0..lines_to_hide { Console.print("") }
 }
 
 fn gossip_turn(edit game: Game, wits: Wits) {

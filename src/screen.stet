@@ -58,28 +58,36 @@ fn changes(heard: Rumor, told: Rumor) -> Text {
   changed.map(part => words(part, told)).join(" / ")
 }
 
+// The card of the player whose turn it is, if it's safe to leave on the screen.
+fn open_aim(game: Game) -> Rumor? {
+  if game.is_screen_shared() { none } else { game.card_of(game.round.seat_to_knock()).aim }
+}
+
 // The choice before the player whose turn it is. A door keeps its number all round.
 pub fn doors(game: Game) -> Text {
   rumor = game.round.rumor()
-  seat = game.round.seat_to_knock()
-  aim = game.card_of(seat).aim
-  var rows: List<List<Text>> = [["#", "Door", "Habit", "Pts", "Would say"]]
+  var text = "Rumor:  {rumor.sentence()}\n"
+  var heading: List<Text> = ["#", "Door", "Habit", "Would say"]
+  if open_aim(game) is some(aim) {
+    text += "Card {letter(game.hands[game.round.seat_to_knock()])}: {aim.sentence()}\n"
+    heading.insert(3, "Pts")
+  }
+
+  var rows: List<List<Text>> = [heading]
   for at, neighbor in game.round.deal.street {
     if game.round.route.has(neighbor) { continue }
     told = neighbor.retell(rumor)
-    points = score.points(aim, told)
-    rows.push(["{at + 1}", neighbor.title, neighbor.habit, "{points}", changes(rumor, told)])
+    var row: List<Text> = ["{at + 1}", neighbor.title, neighbor.habit]
+    if open_aim(game) is some(aim) { row.push("{score.points(aim, told)}") }
+    row.push(changes(rumor, told))
+    rows.push(row)
   }
 
-  """
-    Rumor:  {rumor.sentence()}
-    Card {letter(game.hands[seat])}: {aim.sentence()}
-    {indented_table(rows)}
-    """
+  text + indented_table(rows)
 }
 
 pub fn prompt(game: Game) -> Text {
-  "{game.players[game.round.seat_to_knock()].name}, which door? (a number, try, board, help or quit)"
+  "{game.players[game.round.seat_to_knock()].name}, which door? (a number, try, card, board, help or quit)"
 }
 
 // What would happen if these were the next doors, whoever knocked at them.
@@ -90,7 +98,8 @@ pub fn imagined(game: Game, doors_ahead: [Neighbor]) -> Text {
     text += "{neighbor.title} would say:\n  {round.rumor().sentence()}\n"
   }
 
-  points = score.points(game.card_of(game.round.seat_to_knock()).aim, round.rumor())
+  aim = open_aim(game) else return text.trim_end()
+  points = score.points(aim, round.rumor())
   "{text}That would be worth {points.with_noun("point", "points")} to you."
 }
 
