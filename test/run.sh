@@ -1,0 +1,26 @@
+#!/bin/sh
+# Plays the built program, $PROGRAM. It runs in an empty folder.
+set -eu
+
+expect_count() {
+  found=$(grep -c -- "$2" out || true)
+  [ "$found" = "$1" ] || { echo "expected $1 lines with '$2', but found $found"; exit 1; }
+}
+
+# The heaviest thinking there is: three sharp gossips. A seed gives the same game every time.
+"$PROGRAM" --watch --gossips 3 --seed 1 > out
+"$PROGRAM" --watch --gossips 3 --seed 1 > again
+cmp out again
+expect_count 36 ' tells '
+expect_count 6 '^Scores: '
+
+# A player who tries every door in turn finishes a game, whatever is dealt.
+for _ in $(seq 20); do seq 9; done | "$PROGRAM" Ann --gossips 2 > out
+head -n 1 out  # This has the seed, in case of a failure.
+expect_count 12 '^Ann tells '
+expect_count 1 'the talk of the village\|share the win'
+
+# A huge line and a line that isn't text are just bad commands.
+{ head -c 5000000 /dev/zero | tr '\0' 7; printf '\n\377\376\033[2J\nquit\n'; } | "$PROGRAM" > out
+expect_count 2 'neither a door nor a command'
+expect_count 1 'Goodbye'
