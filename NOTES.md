@@ -17,3 +17,17 @@
 5. The gossips don't cheat: they never see my card, and they knock by the same rules.
 6. I get to read every retelling in full.
 7. I get as many knocks in a round as anyone else.
+
+## Other rules
+- Each round has a new street, drawn from fourteen neighbors: three who change the people, and two
+  each for the deed, the place and the number.
+- The first knock moves on by a seat each round. By default there are two rounds for each player,
+  so everyone has the last knock as often. People sit before gossips.
+- Players with the same highest total share the win.
+- A sharp gossip knocks for its lead over its rivals, so it may give up a point to cost them more.
+  It says its honest guesses aloud, and never suspects a rival of holding its own card.
+- When people share a screen, a card is shown only after a prompt, and then scrolled away by blank
+  lines. Nothing stops a player from scrolling back. Doors and `try` then show no points.
+- Names can't be blank or have control characters, and must differ by more than case.
+- `quit` or the end of input abandons the game with no winner, and exits with 0. A bad command line
+  exits with 2, and input that can't be read with 1.
