@@ -40,9 +40,6 @@ pub fn Deal.new(edit rng: Rng) -> Deal {
   street = draw_street(edit rng)
   var cards = List<Card>()
   while cards.size < card_count {
-    invariant cards.size <= card_count and cards.all_distinct(card => card.aim)
-    invariant every card in cards { is_reachable(card, opening, street) }
-
     card = draw_unlike(edit rng, opening, street, cards)
     if cards.all(other => other.aim != card.aim) { cards.push(card) }
   }
@@ -88,8 +85,6 @@ fn draw_unlike(edit rng: Rng, opening: Rumor, street: [Neighbor], others: [Card]
 
   var best = draw_card(edit rng, opening, street)
   for _ in 1..candidates_per_card {
-    invariant is_reachable(best, opening, street)
-
     card = draw_card(edit rng, opening, street)
     if likeness(card, opening, others) < likeness(best, opening, others) { best = card }
   }

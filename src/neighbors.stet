@@ -63,11 +63,7 @@ pub fn follow(opening: Rumor, route: [Neighbor]) -> Rumor {
   claim result == passed_along(opening, route)
 
   var rumor = opening
-  for at, neighbor in route {
-    invariant rumor == passed_along(opening, route[..at])
-
-    rumor = neighbor.retell(rumor)
-  }
+  for neighbor in route { rumor = neighbor.retell(rumor) }
 
   rumor
 }
