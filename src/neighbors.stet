@@ -1,4 +1,5 @@
 // The neighbors, and the habit by which each of them distorts a rumor.
+import ./habits { follows_habit }
 import ./rumor { Deed, Person, Place, Rumor, Times }
 
 // The part of a rumor that a habit changes.
@@ -22,6 +23,8 @@ pub table Neighbor | title: Str | topic: Topic | habit: Str {
 }
 
 pub fn Neighbor.retell(self, heard: Rumor) -> Rumor uses nothing {
+  claim follows_habit(self, heard, result)
+
   // A neighbor leaves alone the parts that their habit isn't about.
   claim @topic == :people or (result.who == heard.who and result.whom == heard.whom)
   claim @topic == :deed or result.deed == heard.deed

@@ -1,3 +1,5 @@
+import ./rumor { Kin, Villager }
+
 const opening = Rumor {
   who: Person { villager: :baker },
   deed: :greeted,
@@ -54,4 +56,39 @@ test "a number never falls below once, and stays countless after passing a dozen
   expect follow(opening, [:hal, :dot, :dot]).times == :exactly(12)
   expect follow(opening, [:dot, :thea]).times == :countless
   expect follow(opening, [:dot, :thea, :hal]).times == :countless
+}
+
+test "relatives share a home" {
+  kin = each(Kin.all)
+  people = Villager.all.map(villager => Person { villager, kin })
+  homes: List<Place> = [:bakery, :church, :mill, :forge, :manor, :barn]
+  expect people.map(who => Neighbor.homer.retell(Rumor { ..opening, who }).place) == homes
+  expect people.map(whom => Neighbor.vera.retell(Rumor { ..opening, whom }).place) == homes
+}
+
+test "a cousin or a granny replaces any relative who was named before" {
+  expect told([:cuthbert, :sid, :greta])
+    == "The vicar greeted the baker's granny at the mill five times."
+  expect told([:greta, :sid, :cuthbert])
+    == "The vicar's cousin greeted the baker at the mill five times."
+}
+
+// A proof can't read English, so this ties each description to the neighbor that it's proved of.
+test "each neighbor is introduced by their own habit" {
+  expect Neighbor.all.map(neighbor => "{neighbor.title} {neighbor.habit}") == [
+    "Sid swaps the two people",
+    "Cuthbert blames the culprit's cousin",
+    "Mabel blames the mayor",
+    "Greta drags in the victim's granny",
+    "Gus makes the goat the victim",
+    "Rosie warms the deed by a step",
+    "Colin cools the deed by a step",
+    "Opal swears to the opposite deed",
+    "Nell moves it to the next place",
+    "Homer moves it to the culprit's home",
+    "Vera moves it to the victim's home",
+    "Dot doubles the number",
+    "Thea adds three to the number",
+    "Hal halves the number, rounding up",
+  ]
 }

@@ -24,3 +24,12 @@ test "rumors that differ never read the same" (a: Rumor, b: Rumor) {
     expect (a.sentence() == other.sentence()) == (a == other)
   }
 }
+
+test "each place and each number has its own words" {
+  expect Place.all.map(place => place.text).join(", ")
+    == "in the bakery, in the church, at the mill, at the forge, at the manor, in the barn"
+  expect List
+      .filled_by(12, below => Times.counted(below + 1).text().trim_suffix(" times"))
+      .join(", ")
+    == "once, twice, three, four, five, six, seven, eight, nine, ten, eleven, a dozen"
+}

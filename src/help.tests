@@ -1,0 +1,13 @@
+// habits.stet says the same for proofs, so change the two together.
+test "help describes the village that the habits are proved for" {
+  expect rules().contains("""
+    Deeds, from cold to warm: bit, chased, snubbed, greeted, hugged, kissed.
+      A step past either end changes nothing.
+      Opposites: bit/kissed, chased/hugged, snubbed/greeted.
+    Places, in a ring: bakery, church, mill, forge, manor, barn.
+    Homes, which relatives share:
+      baker/bakery, vicar/church, miller/mill, smith/forge, mayor/manor, goat/barn.
+    A cousin or a granny replaces any relative who was named before.
+    A number above a dozen becomes "countless", and stays so.
+    """)
+}
