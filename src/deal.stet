@@ -1,6 +1,6 @@
 // What's laid out at the start of a round: the opening rumor, the street and the cards.
 import random { Rng }
-import ./neighbors { Neighbor, Topic, follow, passed_along }
+import ./neighbors { Neighbor, Topic, follow, is_fit_to_open, passed_along }
 import ./rumor { Deed, Person, Place, Rumor, Villager }
 import ./score
 
@@ -20,6 +20,7 @@ pub type Deal {
   pub readonly street: List<Neighbor>,
   pub readonly cards: List<Card>,
 }
+  claim is_fit_to_open(@opening)
   claim @street.size == 9 and @street.all_distinct(neighbor => neighbor)
   claim @cards.size == card_count and @cards.all_distinct(card => card.aim)
   claim every card in @cards { is_reachable(card, @opening, @street) }
@@ -48,7 +49,8 @@ pub fn Deal.new(edit rng: Rng) -> Deal {
 }
 
 fn draw_opening(edit rng: Rng) -> Rumor {
-  // Only Mabel brings in the mayor, and only Gus the goat, so nobody is ever their own victim.
+  claim is_fit_to_open(result)
+
   cast = rng.sample([Villager.baker, :vicar, :miller, :smith], 2)
   Rumor {
     who: Person { villager: cast[0] },

@@ -36,3 +36,21 @@ test "every neighbor gets onto some street" {
   streets = List.filled_by(30, seed => dealt(seed).street)
   expect Neighbor.all.all(neighbor => streets.any(street => street.has(neighbor)))
 }
+
+// Dealing draws until it has six different endings, so a street with fewer would hang the game.
+// A route can take in any or all of the three neighbors who change the people, and fill up with the
+// other six, so it's enough that those three can make six different sentences.
+test "every street has enough endings for six different cards" (seed: Int) {
+  var rng = random.new(seed)
+  opening = draw_opening(edit rng)
+  meddlers = Neighbor.all.filter(neighbor => neighbor.topic == :people)
+  for first, a in meddlers {
+    for second, b in meddlers[..first] {
+      for c in meddlers[..second] {
+        var endings = Set<Rumor>()
+        for knocks in 0..=3 { add_endings(opening, [a, b, c], knocks, edit endings) }
+        expect endings.size >= card_count
+      }
+    }
+  }
+}

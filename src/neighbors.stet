@@ -1,6 +1,6 @@
 // The neighbors, and the habit by which each of them distorts a rumor.
 import ./habits { follows_habit }
-import ./rumor { Deed, Person, Place, Rumor, Times }
+import ./rumor { Deed, Person, Place, Rumor, Times, Villager }
 
 // The part of a rumor that a habit changes.
 pub type Topic = people | deed | place | times
@@ -69,4 +69,26 @@ pub fn follow(opening: Rumor, route: [Neighbor]) -> Rumor {
   for neighbor in route { rumor = neighbor.retell(rumor) }
 
   rumor
+}
+
+spec fn involves(rumor: Rumor, villager: Villager) -> Bool {
+  rumor.who.villager == villager or rumor.whom.villager == villager
+}
+
+pub spec fn is_fit_to_open(rumor: Rumor) -> Bool {
+  rumor.who.villager != rumor.whom.villager
+    and not involves(rumor, :mayor)
+    and not involves(rumor, :goat)
+}
+
+// Only Mabel brings in the mayor, and only Gus the goat, and neither hears the rumor twice.
+pub proof fn nobody_is_their_own_victim(opening: Rumor, route: [Neighbor]) {
+  require is_fit_to_open(opening), route.all_distinct(neighbor => neighbor)
+
+  spec ending = passed_along(opening, route)
+  claim ending.who.villager != ending.whom.villager
+  claim if involves(ending, :mayor) { route.has(:mabel) }
+  claim if involves(ending, :goat) { route.has(:gus) }
+
+  if not route.is_empty() { nobody_is_their_own_victim(opening, route[..route.size - 1]) }
 }

@@ -1,7 +1,7 @@
 // One rumor's way down the street. A Round holds only what every player can see, so it doesn't know
 // who has which card.
 import ./deal { Deal, is_walkable, route_length }
-import ./neighbors { Neighbor, follow, passed_along }
+import ./neighbors { Neighbor, follow, nobody_is_their_own_victim, passed_along }
 import ./rumor { Rumor }
 
 pub type PlayerCount = Int where 2 <= it <= 3
@@ -24,7 +24,9 @@ pub fn Round.new(take deal: Deal, player_count: PlayerCount, first_seat: Size) -
 
 pub fn Round.rumor(self) -> Rumor {
   claim result == passed_along(@deal.opening, @route)
+  claim result.who.villager != result.whom.villager
 
+  proof nobody_is_their_own_victim(@deal.opening, @route)
   follow(@deal.opening, @route)
 }
 
