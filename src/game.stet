@@ -44,7 +44,17 @@ fn draw_hands(edit rng: Rng, player_count: Size) -> List<CardIndex> {
 pub fn Game.human_count(self) -> Int { @players.count(player => player.mind is :human) }
 
 // With several people at one screen, nothing that's left on it may give a card away.
-pub fn Game.is_screen_shared(self) -> Bool { @human_count() > 1 }
+pub fn Game.is_screen_shared(self) -> Bool {
+  claim result == has_two_people(@players)
+
+  @human_count() > 1
+}
+
+pub spec fn has_two_people(players: [Player]) -> Bool {
+  any seat in 0..players.size {
+    players[seat].mind is :human and any other in 0..seat { players[other].mind is :human }
+  }
+}
 
 pub fn Game.card_of(self, seat: Size) -> read Card { @round.deal.cards[@hands[seat]] }
 

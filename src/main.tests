@@ -162,3 +162,43 @@ test "people who share a screen see their cards in private" with scenarios {
 test "a person who plays alone sees their card at once" with scenarios {
   expect run_game("--seed 3", input: "card\n").stdout.contains("quit)\nNewcomer holds card D:\n")
 }
+
+// Asks every question before it tries each door in turn, which gets through any game.
+fn curious_input(round_count: Int) -> Text {
+  // If the screen is shared, `card` takes the two blank lines.
+  doors = List.filled_by(9, at => "card\n\n\nboard\ntry {at + 1}\n{at + 1}\n").join("")
+  doors.repeat(8 * round_count)
+}
+
+test "at any table of several people, each sees their card in private in every round"
+    with scenarios {
+  (table, people) = each(("Ann Bob", 2), ("Ann Bob Cy", 3), ("Ann Bob --gossips 1", 2))
+  outcome = run_game("{table} --rounds 3 --seed 5", input: curious_input(3))
+  expect outcome.stdout.count("\nScores: ") == 3
+
+  for round in outcome.stdout.split_text("\nScores: ").list()[..3] {
+    (during_play, _) = round.cut_text("By the last doorstep, the whole")
+    for giveaway in ["Card ", "Pts", "worth"] { expect not during_play.contains(giveaway) }
+
+    (dealing, _) = during_play.cut_text("=== Round")
+    for name in ["Ann", "Bob", "Cy"][..people] { expect dealing.count("{name} holds card") == 1 }
+
+    lines = during_play.lines()
+    for at, line in lines {
+      (name, some(_)) = line.cut_text(" holds card ") else continue
+      expect name != "Mrs. Prattle"
+      expect lines[at - 1] == "{name}, press Enter when the others have looked away."
+      expect lines[at + 2] == "Press Enter to hide it."
+      expect lines[at + 3..at + 103].all(blank => blank.is_empty())
+    }
+  }
+}
+
+test "a card isn't shown until its holder answers, nor hidden until they've read it"
+    with scenarios {
+  waiting = run_game("Ann Bob --seed 3", input: each("", "quit\n")).stdout
+  expect waiting.ends_with("looked away.\nThe rumor dies on the doorstep. Goodbye.\n")
+
+  reading = run_game("Ann Bob --seed 3", input: "\n").stdout
+  expect reading.ends_with("Press Enter to hide it.\nThe rumor dies on the doorstep. Goodbye.\n")
+}
