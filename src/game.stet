@@ -85,6 +85,11 @@ pub fn Game.gossip_door(self, wits: Wits) -> Neighbor {
   gossip.choose_door(@round, @hands[@round.seat_to_knock()], wits)
 }
 
+// Two games that differ only in who holds which card, and in what later rounds will deal.
+pub spec fn look_alike(a: Game, b: Game) -> Bool {
+  identical(a, Game { ..b, hands: a.hands, rng: a.rng })
+}
+
 // Give the rivals other cards, or change what later rounds will deal, and a gossip does the same.
 pub proof fn gossips_never_peek(a: Game, b: Game, wits: Wits) {
   require identical(a.round, b.round)

@@ -1,7 +1,7 @@
 // The words that the game prints. Each function returns whole lines, without a final newline.
 import unicode
 import ./deal { CardIndex, route_length }
-import ./game { Game }
+import ./game { Game, has_two_people, look_alike }
 import ./neighbors { Neighbor }
 import ./round { Refusal, Round }
 import ./rumor { Rumor }
@@ -60,6 +60,11 @@ fn changes(heard: Rumor, told: Rumor) -> Text {
 
 // The card of the player whose turn it is, if it's safe to leave on the screen.
 fn open_aim(game: Game) -> Rumor? {
+  claim (result is none) == has_two_people(game.players)
+  claim if result is some(aim) {
+    aim == game.round.deal.cards[game.hands[game.round.seat_to_knock()]].aim
+  }
+
   if game.is_screen_shared() { none } else { game.card_of(game.round.seat_to_knock()).aim }
 }
 
@@ -103,6 +108,17 @@ pub fn imagined(game: Game, doors_ahead: [Neighbor]) -> Text {
   "{text}That would be worth {points.with_noun("point", "points")} to you."
 }
 
+// On my turn I'm shown the same whatever cards the others hold, and on a shared screen, whatever I
+// hold.
+pub proof fn a_turn_shows_no_other_card(a: Game, b: Game, doors_ahead: [Neighbor]) {
+  require look_alike(a, b)
+  require has_two_people(a.players)
+    or a.hands[a.round.seat_to_knock()] == b.hands[b.round.seat_to_knock()]
+
+  claim doors(a) == doors(b)
+  claim imagined(a, doors_ahead) == imagined(b, doors_ahead)
+}
+
 pub fn refusal(reason: Refusal, neighbor: Neighbor) -> Text {
   match reason {
     :round_is_over => "The rumor stops at the sixth door, before it reaches {neighbor.title}."
@@ -137,6 +153,13 @@ pub fn suspicions(game: Game, seat: Size) -> List<Text> {
   }
 
   lines
+}
+
+// A gossip says the same whatever cards its rivals hold.
+pub proof fn gossips_only_guess(a: Game, b: Game, seat: Size) {
+  require look_alike(a, b), seat < a.players.size, a.hands[seat] == b.hands[seat]
+
+  claim suspicions(a, seat) == suspicions(b, seat)
 }
 
 fn reveal_card(game: Game, seat: Size) -> Text {

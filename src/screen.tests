@@ -1,0 +1,71 @@
+import random
+import ./game { Player }
+import ./round { PlayerCount }
+
+type RoundsPlayed = Int where 0 <= it <= 2
+
+// One person and some gossips, who have knocked at random for some rounds and then that many times.
+fn game_in_play(
+  seed: Int,
+  player_count: PlayerCount,
+  rounds_played: RoundsPlayed,
+  knocks: Int,
+) -> Game {
+  players = List.filled_by(player_count, seat => {
+    Player { name: "P{seat}", mind: if seat == 0 { :human } else { :gossip(:sharp) } }
+  })
+
+  var game = Game.new(players, 3, seed), rng = random.new(seed)
+  for _ in 0..rounds_played {
+    for door in rng.sample(game.round.deal.street, 6) { game.knock(door) }
+    game.start_next_round()
+  }
+
+  for door in rng.sample(game.round.deal.street, knocks) { game.knock(door) }
+  game
+}
+
+test "whoever opened the round, the doors and `try` are scored by my own card" (
+  seed: Int,
+  player_count: PlayerCount,
+  rounds_played: RoundsPlayed,
+) {
+  for knocks in 0..6 {
+    if (rounds_played + knocks) % player_count != 0 { continue }
+    game = game_in_play(seed, player_count, rounds_played, knocks)
+    mine = game.round.deal.cards[game.hands[0]].aim
+    lines = doors(game).lines()
+    expect lines[1] == "Card {["A", "B", "C", "D", "E", "F"][game.hands[0]]}: {mine.sentence()}"
+    expect lines.size == 3 + 9 - knocks
+
+    for row in lines[3..] {
+      cells = row.split_text("  ").map(cell => cell.trim()).filter(cell => not cell.is_empty())
+      door = game.round.deal.street[(cells[0].to_int() else panic("a door has a number")) - 1]
+      points = score.points(mine, door.retell(game.round.rumor()))
+      expect cells[1..4] == [door.title, door.habit, "{points}"]
+      expect imagined(game, [door]).contains("\nThat would be worth {points} point")
+    }
+  }
+}
+
+test "a gossip mutters its honest guess at each rival who has knocked" (
+  seed: Int,
+  player_count: PlayerCount,
+  rounds_played: RoundsPlayed,
+) {
+  for knocks in [0, 1, 2, 6] {
+    game = game_in_play(seed, player_count, rounds_played, knocks)
+    rivals = List
+      .filled_by(min(knocks, player_count), knock => (rounds_played + knock) % player_count)
+      .filter(seat => seat != 1)
+    lines = suspicions(game, 1)
+    expect lines.size == rivals.size
+
+    for at, rival in rivals {
+      chances = suspicion.card_chances(game.round, rival, game.hands[1])
+      likeliest = chances.find_max_by(chance => chance) else panic("there are cards")
+      expect likeliest != game.hands[1]
+      expect lines[at].starts_with("P1 mutters, \"P{rival} has card {letter(likeliest)}, ")
+    }
+  }
+}
