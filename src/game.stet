@@ -14,8 +14,8 @@ pub type Game {
   pub readonly round_count: Int,
   pub readonly round_number: Int,
   pub readonly round: Round,
-  pub readonly hands: List<CardIndex>,  // each seat's secret card
   pub readonly totals: List<Int>,
+  hands: List<CardIndex>,  // each seat's secret card
   rng: Rng,
 }
   claim @players.size == @round.player_count
@@ -56,7 +56,16 @@ pub spec fn has_two_people(players: [Player]) -> Bool {
   }
 }
 
-pub fn Game.card_of(self, seat: Size) -> read Card { @round.deal.cards[@hands[seat]] }
+pub spec fn Game.is_human_turn(self) -> Bool { @players[@round.seat_to_knock()].mind is :human }
+
+// The only way for other modules to learn a secret card. main.stet lists who may.
+pub fn Game.hand_of(self, seat: Size) -> CardIndex { @hands[seat] }
+
+pub fn Game.card_of(self, seat: Size) -> read Card {
+  claim result == @round.deal.cards[@hands[seat]]
+
+  @round.deal.cards[@hand_of(seat)]
+}
 
 // What the seat's card scores against the rumor as it stands.
 pub fn Game.points_of(self, seat: Size) -> Int { score.points(@card_of(seat).aim, @round.rumor()) }

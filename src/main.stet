@@ -4,7 +4,35 @@ import ./game { Game }
 import ./gossip { Wits }
 import ./help
 import ./play
+import ./screen
 import ./seating { GossipCount }
+
+// Nothing else looks at a secret card. Each of these has a proof of whose card it reads, or is
+// limited below.
+claim never uses Game.hand_of except [
+  Game.knock,
+  screen.doors,
+  screen.imagined,
+  screen.suspicions,
+  screen.secret_card,
+  screen.round_end,
+]
+
+// The doors and `try` use the card of whoever is to knock, so they're never shown for a gossip.
+claim before screen.doors(game) { game.is_human_turn() }
+claim before screen.imagined(game, _) { game.is_human_turn() }
+
+// The cards are turned over only after the last door, and until then no gossip's card is shown.
+claim before screen.round_end(game) { game.round.route.size == 6 }
+
+claim before screen.secret_card(game, seat) {
+  game.round.route.size == 6 or game.players[seat].mind is :human
+}
+
+claim never uses screen.secret_card except [play.show_card, screen.round_end]
+
+// Only a gossip mutters, since its guesses say something about its own card.
+claim before screen.suspicions(game, seat) { game.players[seat].mind is :gossip(_) }
 
 type RoundCount = Int where it >= 1
 

@@ -1,7 +1,7 @@
 // Runs a game at the terminal, a whole line at a time.
 import io
 import ./command
-import ./game { Game }
+import ./game { Game, has_two_people }
 import ./gossip { Wits }
 import ./help
 import ./screen
@@ -49,6 +49,8 @@ fn play_round(edit game: Game, edit input: io.Reader) {
 
 // Answers the player's commands until they make a knock that's allowed.
 fn human_turn(edit game: Game, edit input: io.Reader) {
+  claim before show_card(shown, seat, _) { seat == shown.round.seat_to_knock() }
+
   Console.print(screen.doors(game))
   loop {
     line = ask(edit input, screen.prompt(game))
@@ -76,6 +78,10 @@ fn human_turn(edit game: Game, edit input: io.Reader) {
 }
 
 fn show_card(game: Game, seat: Size, edit input: io.Reader) {
+  claim before screen.secret_card(_, shown) {
+    shown == seat and (not has_two_people(game.players) or pause returned _)
+  }
+
   if not game.is_screen_shared() {
     Console.print(screen.secret_card(game, seat))
     return

@@ -33,7 +33,13 @@ pub fn round_start(game: Game) -> Text {
 }
 
 pub fn secret_card(game: Game, seat: Size) -> Text {
-  "{game.players[seat].name} holds card {letter(game.hands[seat])}:\n  {game.card_of(seat).aim.sentence()}"
+  "{game.players[seat].name} holds card {letter(game.hand_of(seat))}:\n  {game.card_of(seat).aim.sentence()}"
+}
+
+pub proof fn a_peek_shows_no_other_card(a: Game, b: Game, seat: Size) {
+  require look_alike(a, b), seat < a.players.size, a.hand_of(seat) == b.hand_of(seat)
+
+  claim secret_card(a, seat) == secret_card(b, seat)
 }
 
 pub fn turn_start(game: Game) -> Text {
@@ -62,7 +68,7 @@ fn changes(heard: Rumor, told: Rumor) -> Text {
 fn open_aim(game: Game) -> Rumor? {
   claim (result is none) == has_two_people(game.players)
   claim if result is some(aim) {
-    aim == game.round.deal.cards[game.hands[game.round.seat_to_knock()]].aim
+    aim == game.round.deal.cards[game.hand_of(game.round.seat_to_knock())].aim
   }
 
   if game.is_screen_shared() { none } else { game.card_of(game.round.seat_to_knock()).aim }
@@ -74,7 +80,7 @@ pub fn doors(game: Game) -> Text {
   var text = "Rumor:  {rumor.sentence()}\n"
   var heading: List<Text> = ["#", "Door", "Habit", "Would say"]
   if open_aim(game) is some(aim) {
-    text += "Card {letter(game.hands[game.round.seat_to_knock()])}: {aim.sentence()}\n"
+    text += "Card {letter(game.hand_of(game.round.seat_to_knock()))}: {aim.sentence()}\n"
     heading.insert(3, "Pts")
   }
 
@@ -113,7 +119,7 @@ pub fn imagined(game: Game, doors_ahead: [Neighbor]) -> Text {
 pub proof fn a_turn_shows_no_other_card(a: Game, b: Game, doors_ahead: [Neighbor]) {
   require look_alike(a, b)
   require has_two_people(a.players)
-    or a.hands[a.round.seat_to_knock()] == b.hands[b.round.seat_to_knock()]
+    or a.hand_of(a.round.seat_to_knock()) == b.hand_of(b.round.seat_to_knock())
 
   claim doors(a) == doors(b)
   claim imagined(a, doors_ahead) == imagined(b, doors_ahead)
@@ -146,7 +152,7 @@ pub fn suspicions(game: Game, seat: Size) -> List<Text> {
   for knock in 0..min(game.round.route.size, game.players.size) {
     rival = game.round.seat_at(knock)
     if rival == seat { continue }
-    guess = suspicion.best_guess(game.round, rival, game.hands[seat])
+    guess = suspicion.best_guess(game.round, rival, game.hand_of(seat))
     percent = (guess.chance * 100.0).to_int() else panic("a chance is from 0 to 1")
     wager = "{game.players[rival].name} has card {letter(guess.card)}, {hedge(percent)}."
     lines.push("{game.players[seat].name} mutters, \"{wager}\"")
@@ -157,7 +163,7 @@ pub fn suspicions(game: Game, seat: Size) -> List<Text> {
 
 // A gossip says the same whatever cards its rivals hold.
 pub proof fn gossips_only_guess(a: Game, b: Game, seat: Size) {
-  require look_alike(a, b), seat < a.players.size, a.hands[seat] == b.hands[seat]
+  require look_alike(a, b), seat < a.players.size, a.hand_of(seat) == b.hand_of(seat)
 
   claim suspicions(a, seat) == suspicions(b, seat)
 }

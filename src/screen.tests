@@ -33,9 +33,9 @@ test "whoever opened the round, the doors and `try` are scored by my own card" (
   for knocks in 0..6 {
     if (rounds_played + knocks) % player_count != 0 { continue }
     game = game_in_play(seed, player_count, rounds_played, knocks)
-    mine = game.round.deal.cards[game.hands[0]].aim
+    mine = game.round.deal.cards[game.hand_of(0)].aim
     lines = doors(game).lines()
-    expect lines[1] == "Card {["A", "B", "C", "D", "E", "F"][game.hands[0]]}: {mine.sentence()}"
+    expect lines[1] == "Card {["A", "B", "C", "D", "E", "F"][game.hand_of(0)]}: {mine.sentence()}"
     expect lines.size == 3 + 9 - knocks
 
     for row in lines[3..] {
@@ -62,9 +62,9 @@ test "a gossip mutters its honest guess at each rival who has knocked" (
     expect lines.size == rivals.size
 
     for at, rival in rivals {
-      chances = suspicion.card_chances(game.round, rival, game.hands[1])
+      chances = suspicion.card_chances(game.round, rival, game.hand_of(1))
       likeliest = chances.find_max_by(chance => chance) else panic("there are cards")
-      expect likeliest != game.hands[1]
+      expect likeliest != game.hand_of(1)
       expect lines[at].starts_with("P1 mutters, \"P{rival} has card {letter(likeliest)}, ")
     }
   }
