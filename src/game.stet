@@ -21,10 +21,14 @@ pub type Game {
   claim @players.size == @round.player_count
   claim @hands.size == @players.size and @totals.size == @players.size
   claim @hands.all_distinct(card => card)
+  claim 1 <= @round_number <= @round_count
+  claim @round.first_seat == (@round_number - 1) % @round.player_count
 
 pub fn Game.new(take players: List<Player>, round_count: Int, seed: Int) -> Game {
   require 2 <= players.size <= 3, round_count >= 1
   claim result.totals.all(total => total == 0)
+  claim result.players == old players and result.round_count == round_count
+  claim result.round_number == 1 and result.round.route.is_empty()
 
   var rng = random.new(seed)
   round = Round.new(Deal.new(edit rng), players.size, first_seat: 0)
@@ -76,6 +80,9 @@ pub fn Game.knock(edit self, neighbor: Neighbor) {
   claim succeeds == (not (old @round).is_over() and (old @round).open_doors().has(neighbor))
   claim if succeeds { @round.route == old @round.route + [neighbor] }
   claim @hands == old @hands and identical(@round.deal, old @round.deal)
+  claim @players == old @players
+    and @round_number == old @round_number
+    and @round_count == old @round_count
   claim if succeeds {
     every seat, total in @totals {
       total - (old @totals)[seat]
@@ -112,7 +119,8 @@ pub fn Game.is_over(self) -> Bool { @round.is_over() and @round_number == @round
 // The last knock is the strongest, so the first knock moves on by a seat each round.
 pub fn Game.start_next_round(edit self) {
   require @round.is_over(), not @is_over()
-  claim @totals == old @totals
+  claim @totals == old @totals and @players == old @players and @round_count == old @round_count
+  claim @round_number == old @round_number + 1 and @round.route.is_empty()
 
   first_seat = @round.seat_at(1)
   @round = Round.new(Deal.new(edit @rng), @round.player_count, first_seat)
@@ -122,6 +130,9 @@ pub fn Game.start_next_round(edit self) {
 
 // The seats with the highest total.
 pub fn Game.leaders(self) -> List<Int> {
+  claim every seat, total in @totals { result.has(seat) == (@totals.max() == total) }
+  claim result.all_distinct(seat => seat) and every seat in result { 0 <= seat < @players.size }
+
   seats = List.filled_by(@totals.size, seat => seat)
   seats.filter(seat => @totals.all(total => total <= @totals[seat]))
 }

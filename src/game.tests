@@ -23,3 +23,31 @@ test "a card that comes true in every round wins the game" (seed: Int, player_co
 test "players with the same total share the lead" {
   expect Game { ..new_game(3, 1, 0), totals: [5, 2, 5] }.leaders() == [0, 2]
 }
+
+// If the deal had a pattern, then a card would be no secret.
+test "any seat may be dealt any card, whatever it held before and whatever its rival holds" {
+  var first_rounds = Set<(Int, Int)>()
+  var successions = Set<(Int, Int)>()
+  var second_rounds = Set<(Int, Int)>()
+  for seed in 0..300 {
+    var game = new_game(2, 2, seed)
+    (mine, theirs) = (game.hand_of(0), game.hand_of(1))
+    route = game.card_of(0).route
+    for door in route { game.knock(door) }
+    game.start_next_round()
+
+    first_rounds.add((mine, theirs))
+    successions.add((mine, game.hand_of(0)))
+    second_rounds.add((game.hand_of(0), game.hand_of(1)))
+  }
+
+  expect first_rounds.size == 30 and successions.size == 36 and second_rounds.size == 30
+}
+
+test "each round has a new deal" (seed: Int) {
+  var game = new_game(2, 2, seed)
+  first = game.round.deal
+  for door in first.street[..6] { game.knock(door) }
+  game.start_next_round()
+  expect game.round.deal.cards != first.cards
+}

@@ -34,6 +34,11 @@ claim never uses screen.secret_card except [play.show_card, screen.round_end]
 // Only a gossip mutters, since its guesses say something about its own card.
 claim before screen.suspicions(game, seat) { game.players[seat].mind is :gossip(_) }
 
+// Nobody is named the winner before the last door of the last round.
+claim before screen.verdict(game) {
+  game.round.route.size == 6 and game.round_number == game.round_count
+}
+
 type RoundCount = Int where it >= 1
 
 // By the Last Doorstep: steer a rumor from door to door until it matches your secret card.

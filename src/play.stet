@@ -25,6 +25,12 @@ pub fn run(edit game: Game) {
 }
 
 fn play_round(edit game: Game, edit input: io.Reader) {
+  // Each knock is chosen by the player whose turn it is.
+  claim before human_turn(now, _) { now.is_human_turn() }
+  claim before gossip_turn(now, wits) {
+    now.players[now.round.seat_to_knock()].mind == :gossip(wits)
+  }
+
   if game.is_screen_shared() {
     for seat, player in game.players {
       if player.mind is :human { show_card(game, seat, edit input) }
@@ -49,6 +55,7 @@ fn play_round(edit game: Game, edit input: io.Reader) {
 
 // Answers the player's commands until they make a knock that's allowed.
 fn human_turn(edit game: Game, edit input: io.Reader) {
+  claim if succeeds { game.round.route.size == old game.round.route.size + 1 }
   claim before show_card(shown, seat, _) { seat == shown.round.seat_to_knock() }
 
   Console.print(screen.doors(game))
@@ -94,6 +101,8 @@ fn show_card(game: Game, seat: Size, edit input: io.Reader) {
 }
 
 fn gossip_turn(edit game: Game, wits: Wits) {
+  claim game.round.route == old game.round.route + [(old game).gossip_door(wits)]
+
   mutter(game, game.round.seat_to_knock())
   game.knock(game.gossip_door(wits)) catch _ { panic("a gossip picks an open door") }
 }

@@ -18,6 +18,7 @@ pub type Round {
 
 pub fn Round.new(take deal: Deal, player_count: PlayerCount, first_seat: Size) -> Round {
   require first_seat < player_count
+  claim result.route.is_empty() and result.first_seat == first_seat
 
   Round { deal, player_count, first_seat, route: [] }
 }
@@ -30,12 +31,20 @@ pub fn Round.rumor(self) -> Rumor {
   follow(@deal.opening, @route)
 }
 
-pub fn Round.is_over(self) -> Bool { @route.size == route_length }
+pub fn Round.is_over(self) -> Bool {
+  claim result == (@route.size >= 6)
+
+  @route.size == route_length
+}
 
 // Who makes a knock. The round's first knock is number 0.
 pub fn Round.seat_at(self, knock: Size) -> Size { (@first_seat + knock) % @player_count }
 
-pub fn Round.seat_to_knock(self) -> Size { @seat_at(@route.size) }
+pub fn Round.seat_to_knock(self) -> Size {
+  claim result == (@first_seat + @route.size) % @player_count
+
+  @seat_at(@route.size)
+}
 
 pub proof fn knocks_are_shared_evenly(round: Round, seat: Size) {
   require seat < round.player_count
@@ -47,6 +56,10 @@ pub proof fn knocks_are_shared_evenly(round: Round, seat: Size) {
 
 // The neighbors who haven't heard the rumor, in the order of the street.
 pub fn Round.open_doors(self) -> List<Neighbor> {
+  claim every door: Neighbor {
+    result.has(door) == (@deal.street.has(door) and not @route.has(door))
+  }
+
   @deal.street.filter(neighbor => not @route.has(neighbor))
 }
 
@@ -57,6 +70,10 @@ pub fn Round.knock(edit self, neighbor: Neighbor) {
   claim if succeeds { @route == old @route + [neighbor] }
   claim if succeeds { @rumor() == neighbor.retell((old self).rumor()) }
   claim identical(@deal, old @deal)
+  claim @player_count == old @player_count and @first_seat == old @first_seat
+  claim if succeeds {
+    @seat_to_knock() == ((old self).seat_to_knock() + 1) % @player_count
+  }
 
   if @is_over() { fail Refusal.round_is_over }
   if not @deal.street.has(neighbor) { fail Refusal.not_on_street }
