@@ -13,6 +13,8 @@ pub type Abandoned {}
 const lines_to_hide = 100
 
 pub fn run(edit game: Game) {
+  proved require game.round.route.is_empty()
+
   var input = io.stdin()
   loop {
     play_round(edit game, edit input)
@@ -25,6 +27,17 @@ pub fn run(edit game: Game) {
 }
 
 fn play_round(edit game: Game, edit input: io.Reader) {
+  proved require game.round.route.is_empty()
+
+  // Every knock's retelling is printed.
+  claim if succeeds {
+    every knocks in 1..=6 {
+      any screen.retelling(now) returned text {
+        now.round.route.size == knocks and Console.print(text) called
+      }
+    }
+  }
+
   // Each knock is chosen by the player whose turn it is.
   claim before human_turn(now, _) { now.is_human_turn() }
   claim before gossip_turn(now, wits) {
@@ -39,6 +52,12 @@ fn play_round(edit game: Game, edit input: io.Reader) {
 
   Console.print("\n{screen.round_start(game)}")
   while not game.round.is_over() {
+    invariant every knocks in 1..=game.round.route.size {
+      any screen.retelling(now) returned text {
+        now.round.route.size == knocks and Console.print(text) called
+      }
+    }
+
     Console.print("\n{screen.turn_start(game)}")
     match game.players[game.round.seat_to_knock()].mind {
       :human => human_turn(edit game, edit input)

@@ -135,6 +135,8 @@ pub fn refusal(reason: Refusal, neighbor: Neighbor) -> Text {
 
 // Reports the knock that was just made.
 pub fn retelling(game: Game) -> Text {
+  claim result.ends_with(game.round.rumor().sentence())
+
   neighbor = game.round.route.last() else panic("somebody has knocked")
   player = game.players[game.round.seat_at(game.round.route.size - 1)]
   "{player.name} tells {neighbor.title}, who {neighbor.habit}:\n  {game.round.rumor().sentence()}"
