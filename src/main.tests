@@ -2,6 +2,7 @@
 import server/scenarios { CommandResult, becomes_true, run_command, start_command }
 import ./game { Player }
 import ./neighbors { Neighbor }
+import ./referee { expect_fair_game }
 
 fn run_game(arguments: Str, input: Str = "") -> CommandResult {
   var outcome = CommandResult {}
@@ -201,4 +202,53 @@ test "a card isn't shown until its holder answers, nor hidden until they've read
 
   reading = run_game("Ann Bob --seed 3", input: "\n").stdout
   expect reading.ends_with("Press Enter to hide it.\nThe rumor dies on the doorstep. Goodbye.\n")
+}
+
+test "every kind of table plays a whole game by the rules" with scenarios {
+  set_time_limit(120s)
+  (arguments, names) = each(
+    ("--watch", "Mrs. Prattle,Old Tattle"),
+    ("--watch --gossips 3", "Mrs. Prattle,Old Tattle,Miss Natter"),
+    ("Ann", "Ann,Mrs. Prattle"),
+    ("Ann --gossips 2 --easy", "Ann,Mrs. Prattle,Old Tattle"),
+    ("Ann Bob", "Ann,Bob"),
+    ("Ann Bob --gossips 1", "Ann,Bob,Mrs. Prattle"),
+    ("Ann Bob Cy", "Ann,Bob,Cy"),
+  )
+  outcome = run_game("{arguments} --rounds 4 --seed 1", input: curious_input(4))
+  expect outcome.exit_code == 0 and outcome.stderr == ""
+  expect_fair_game(outcome.stdout, names.split(',').list(), 4, 1)
+}
+
+test "a card that comes true is announced word for word" with scenarios {
+  input = "\n\n\n\nthea\nopal\ngus\nvera\nsid\ncuthbert\n"
+  printed = run_game("Ann Bob --rounds 1 --seed 3", input: input).stdout
+  expect printed.contains("  Word for word! 7 points.\nBob holds card E:")
+  expect_fair_game(printed, ["Ann", "Bob"], 1, 3)
+}
+
+test "a lone player is shown no card but their own until the last door" with scenarios {
+  gossips = each(1, 2)
+  printed = run_game("Ann --gossips {gossips} --rounds 3 --seed 5", input: curious_input(3)).stdout
+  rounds = printed.split_text("=== Round ").list()[1..]
+  expect rounds.size == 3
+
+  for round in rounds {
+    (during_play, some(revealed)) =
+      round.cut_text("the whole village knows it:") else panic("the round ends")
+    lines = revealed.lines()
+    at = lines.find_where(line => line.starts_with("Ann holds card "))
+      else panic("Ann's card is revealed")
+    (letter, sentence) = (lines[at].trim_prefix("Ann holds card "), lines[at + 1].trim())
+    beside_doors = during_play.count("\nCard {letter} {sentence}\n")
+    peeks = during_play.count("\nAnn holds card {letter}\n  {sentence}\n")
+    expect beside_doors > 0 and beside_doors == during_play.count("\nCard ")
+    expect peeks > 0 and peeks == during_play.count(" holds card ")
+  }
+}
+
+test "a game that's given no seed prints the one that deals it again" with scenarios {
+  printed = run_game("--watch --easy --rounds 1").stdout
+  seed = printed.lines()[0].trim_prefix("BY THE LAST DOORSTEP (seed ").trim_suffix(")")
+  expect run_game("--watch --easy --rounds 1 --seed {seed}").stdout == printed
 }

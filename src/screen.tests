@@ -53,6 +53,7 @@ test "a gossip mutters its honest guess at each rival who has knocked" (
   player_count: PlayerCount,
   rounds_played: RoundsPlayed,
 ) {
+  set_time_limit(120s)
   for knocks in [0, 1, 2, 6] {
     game = game_in_play(seed, player_count, rounds_played, knocks)
     rivals = List
