@@ -51,3 +51,16 @@ test "each round has a new deal" (seed: Int) {
   game.start_next_round()
   expect game.round.deal.cards != first.cards
 }
+
+test "in any seat, a gossip plays for its own card" (seed: Int, player_count: PlayerCount) {
+  var game = new_game(player_count, 3, seed)
+  loop {
+    last_seat = game.round.seat_at(5)
+    card = copy game.card_of(last_seat)
+    for door in card.route[..5] { game.knock(door) }
+    game.knock(game.gossip_door(:dozy))
+    expect game.round.rumor() == card.aim
+    if game.is_over() { break }
+    game.start_next_round()
+  }
+}

@@ -252,3 +252,16 @@ test "a game that's given no seed prints the one that deals it again" with scena
   seed = printed.lines()[0].trim_prefix("BY THE LAST DOORSTEP (seed ").trim_suffix(")")
   expect run_game("--watch --easy --rounds 1 --seed {seed}").stdout == printed
 }
+
+test "two players play four rounds, with a pause between rounds if any is a person" with scenarios {
+  (table, pauses) = each(("--watch", 0), ("Ann", 3), ("Ann Bob", 3))
+  printed = run_game("{table} --easy --seed 1", input: curious_input(4)).stdout
+  expect printed.count("=== Round ") == 4 and printed.contains("=== Round 4 of 4 ===")
+  expect printed.count("Press Enter for the next rumor.") == pauses
+  expect not printed.contains("mutters")
+}
+
+test "`look` shows the doors again, and so does hiding a card" with scenarios {
+  (table, input) = each(("Ann", "look\n"), ("Ann Bob", "\n\n\n\ncard\n\n\n"))
+  expect run_game("{table} --seed 3", input: input).stdout.count("\nRumor:  ") == 2
+}

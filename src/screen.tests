@@ -70,3 +70,14 @@ test "a gossip mutters its honest guess at each rival who has knocked" (
     }
   }
 }
+
+test hedge {
+  39 => "at a guess"
+  40 => "I'd wager"
+  69 => "I'd wager"
+  70 => "or I'll eat my hat"
+}
+
+test "a door that would change nothing says so" (rumor: Rumor) {
+  expect changes(rumor, rumor) == "(no change)"
+}

@@ -16,6 +16,11 @@ pub table Problem | message: LogLine {
 // Seats the people, and then the gossips. With no count given, gossips fill the table up to two.
 pub fn arrange(names: [Text], gossip_count: GossipCount?, wits: Wits) -> List<Player> {
   claim if succeeds { 2 <= result.size <= 3 }
+  claim if succeeds {
+    names.size <= result.size and every seat, player in result {
+      player.mind == if seat < names.size { :human } else { :gossip(wits) }
+    }
+  }
 
   gossips = gossip_names[..gossip_count else max(2 - names.size, 0)]
   players = names.map(name => Player { name: unicode.trim(name), mind: :human })

@@ -24,3 +24,9 @@ expect_count 1 'the talk of the village\|share the win'
 { head -c 5000000 /dev/zero | tr '\0' 7; printf '\n\377\376\033[2J\nquit\n'; } | "$PROGRAM" > out
 expect_count 2 'neither a door nor a command'
 expect_count 1 'Goodbye'
+
+# Input that can't be read, such as a folder, is an error and not a goodbye.
+status=0
+"$PROGRAM" < . > out 2>&1 || status=$?
+[ "$status" = 1 ] || { echo "expected exit code 1, but got $status"; exit 1; }
+expect_count 1 '^doorstep: '
