@@ -8,15 +8,19 @@
   secretly holds one. So people can guess at a gossip's aim just as it guesses at theirs.
 - **Is a card reachable against any rivals?** No. Some route reaches it from the opening sentence,
   and the other players may well spoil that route.
+- **Should the seed be secret until the game ends?** It's printed at the start, so that any game can
+  be played again. A player who runs it in another terminal can learn the others' cards.
 
 ## Rules that must always hold
 1. A neighbor always changes the same sentence in the same way, as their habit says.
 2. No neighbor hears the rumor twice, and a knock that's refused costs me nothing.
 3. My card can come true: some route ends in exactly its sentence.
 4. My score depends only on which parts of the final sentence match my card.
-5. The gossips don't cheat: they never see my card, and they knock by the same rules.
+5. The gossips don't cheat: nothing that they do or say comes from seeing my card, and they knock by
+   the same rules.
 6. I get to read every retelling in full.
 7. I get as many knocks in a round as anyone else.
+8. Until the last door, I'm shown no player's card but my own, and no other person is shown mine.
 
 ## Other rules
 - Each round has a new street, drawn from fourteen neighbors: three who change the people, and two

@@ -36,20 +36,43 @@ without knocking. There are also `look`, `card`, `board`, `help` and `quit`.
 
 ## How sure it is
 
-Proved:
+Proved, of the rules:
+- Each neighbor changes every sentence just as their habit and `help` say, and changes nothing else.
+  The proof is against src/habits.stet, which restates those words. That the screen and `help` use
+  the same words is only tested.
+- In no sentence of a round is anybody their own victim.
 - Every card dealt is exactly the ending of some route through six different doors of its street.
   No two cards on the board are the same, and no two players hold the same one.
 - No neighbor hears a rumor twice. A knock is accepted just when the round isn't over and the
   neighbor is on the street and hasn't heard. A refused knock changes nothing.
-- A retelling depends only on the neighbor and the sentence that they heard. A habit about the
-  people, the deed, the place or the number changes nothing else.
+- Turns go round the table, one knock each, so every player gets as many in a round. A person's turn
+  goes to the keyboard, and a gossip's to a gossip. The first knock moves on by a seat each round.
+- A round that's played to its end prints all six retellings, each ending in the whole sentence.
+  Their order, and the names in them, are only tested.
 - The last knock adds to each total the points for that player's own card, as given above, and no
   other knock scores. A card that comes true outscores every other card.
-- A gossip picks an open door, and would pick the same one whatever cards its rivals held.
-- The order of turns gives every player as many knocks in a round.
+- The verdict comes only after the last door of the last round, and the leaders are just those with
+  the highest total. Printing the scores and the winners' names is only tested.
+
+Proved, of the secret cards:
+- A gossip picks an open door. It would pick the same one, and mutter the same words, whatever cards
+  its rivals held.
+- The doors and `try` are shown only on a person's turn, and read the same whatever cards the others
+  hold. That the card and the points in them are printed rightly is only tested.
+- The screen counts as shared just when two or more people play. Then the doors and `try` read the
+  same whatever cards anyone holds, and until the last door a card is shown only after a prompt has
+  been answered. That the prompt names its holder, and that it's then scrolled away, is only tested.
+- `card` shows the card of the player whose turn it is, and reads no other. No gossip's card is
+  shown before the last door.
+- Outside src/game.stet, the only code that can read a secret card is the code for the doors, `try`,
+  a player's own card, the muttering and the end of a round. Inside that file there's no such limit.
+
+These proofs are about calls that return, so they don't rule out a panic or a hang. Nor do they hide
+what a player can work out: a gossip's knocks and guesses say something about its own card, and the
+seed that's printed deals the same cards again.
 
 Only tested:
-- What each habit does to its part, and that nobody ends up as their own victim.
-- That dealing finishes, and that the gossips plan and guess well.
-- All that's typed and printed: that every retelling appears in full, that the right player is
-  asked, that cards stay hidden on a shared screen, and who is named the winner.
+- That dealing finishes, and that any seat may get any card.
+- That a gossip plays for its own card, plans and guesses well, and mutters its honest guess.
+- Reading the command line and what's typed, and the wording of all that's printed. A referee
+  (src/referee.tests) checks whole transcripts at all seven mixes of people and gossips.
