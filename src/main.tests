@@ -265,3 +265,11 @@ test "`look` shows the doors again, and so does hiding a card" with scenarios {
   (table, input) = each(("Ann", "look\n"), ("Ann Bob", "\n\n\n\ncard\n\n\n"))
   expect run_game("{table} --seed 3", input: input).stdout.count("\nRumor:  ") == 2
 }
+
+test "a gossip doesn't swear that two rivals hold one card" with scenarios {
+  printed = run_game("--watch --gossips 3 --rounds 1 --seed 210").stdout
+  wagers = printed.lines().filter(line => line.starts_with("Miss Natter mutters")).last_items(2)
+  for card in ["A", "B", "C", "D", "E", "F"] {
+    expect wagers.size == 2 and wagers.count(wager => wager.contains(" has card {card},")) <= 1
+  }
+}
