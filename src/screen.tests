@@ -71,6 +71,21 @@ test "a gossip mutters its honest guess at each rival who has knocked" (
   }
 }
 
+test "all that a gossip mutters could be true at once" {
+  set_time_limit(120s)
+  seed = each(0..12)
+  game = game_in_play(seed, 3, rounds_played: seed % 3, knocks: each(3..=6))
+  for seat in [1, 2] {
+    guessed = suspicions(game, seat).map(line => {
+      (_, some(wager)) = line.cut_text(" has card ") else panic("a guess names a card")
+      wager[..1]
+    })
+
+    expect guessed.size == 2 and guessed[0] != guessed[1]
+    expect not guessed.has(letter(game.hand_of(seat)))
+  }
+}
+
 test hedge {
   39 => "at a guess"
   40 => "I'd wager"
