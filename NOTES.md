@@ -29,7 +29,8 @@
   so everyone has the last knock as often. People sit before gossips.
 - Players with the same highest total share the win.
 - A sharp gossip knocks for its lead over its rivals, so it may give up a point to cost them more.
-  It says its honest guesses aloud, and never suspects a rival of holding its own card.
+  It says aloud the deal that it thinks likeliest, so it never suspects a rival of holding its own
+  card, or two rivals of holding the same one.
 - When people share a screen, a card is shown only after a prompt, and then scrolled away by blank
   lines. Nothing stops a player from scrolling back. Doors and `try` then show no points.
 - Names can't be blank or have control characters, and must differ by more than case.

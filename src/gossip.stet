@@ -1,42 +1,13 @@
 // The computer's players. A gossip is given the public round and its own card, and nothing else.
-import ./deal { CardIndex, card_count, route_length }
+import ./deal { CardIndex, route_length }
 import ./lookahead { Position, lead }
 import ./neighbors { Neighbor }
 import ./round { Round }
-import ./suspicion
+import ./suspicion { Theory }
 
 // A sharp gossip plans to the last door, and works against the cards that it suspects its rivals
 // hold. A dozy one looks two doors ahead, and minds only its own card.
 pub type Wits = dozy | sharp
-
-// One way that the cards might have been dealt, with a card for each seat.
-type Theory { cards: List<Int>, weight: F64 }
-
-// Every way that the rivals could hold different cards, weighed by how well it explains their
-// knocks.
-fn theories(round: Round, own_card: CardIndex) -> List<Theory> {
-  var found: List<Theory> = [Theory { cards: [], weight: 1.0 }]
-  for seat in 0..round.player_count {
-    chances = if seat == round.seat_to_knock() {
-      List.filled_by(card_count, card => if card == own_card { 1.0 } else { 0.0 })
-    } else {
-      suspicion.card_chances(round, seat, own_card)
-    }
-
-    var longer = List<Theory>()
-    for theory in found {
-      for card, chance in chances {
-        if chance > 0.0 and not theory.cards.has(card) {
-          longer.push(Theory { cards: theory.cards + [card], weight: theory.weight * chance })
-        }
-      }
-    }
-
-    found = longer
-  }
-
-  found
-}
 
 // The lead that a door gives the player whose turn it is, weighed over all the theories.
 fn promise(round: Round, door: Neighbor, possible: [Theory]) -> F64 {
@@ -60,7 +31,7 @@ pub fn choose_door(round: Round, own_card: CardIndex, wits: Wits) -> Neighbor us
         .max_by(door => now.after(door).prospect(round, round.seat_to_knock(), aim, 1))
     }
     :sharp => {
-      possible = theories(round, own_card)
+      possible = suspicion.theories(round, round.seat_to_knock(), own_card)
       round.open_doors().max_by(door => promise(round, door, possible))
     }
   }

@@ -11,13 +11,6 @@ test "a dozy gossip with the last knock takes a door that makes its card come tr
   expect choose_door(round, 0, :dozy).retell(round.rumor()) == card.aim
 }
 
-test "a gossip considers each way to deal the other cards" {
-  var rng = random.new(1)
-  possible = theories(Round.new(Deal.new(edit rng), 3, 1), own_card: 4)
-  expect Set.of(possible.map(theory => theory.cards)).size == 20 and possible.size == 20
-  expect possible.all(theory => theory.cards[1] == 4 and Set.of(theory.cards).size == 3)
-}
-
 // A gossip's margin over 40 rounds against a player who always grabs the most points at once.
 fn margin_over_grabber(wits: Wits) -> Int {
   var margin = 0

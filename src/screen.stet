@@ -150,11 +150,12 @@ table hedge(percent: Int) -> Str {
 
 // What the gossip in that seat says about each rival who has knocked so far.
 pub fn suspicions(game: Game, seat: Size) -> List<Text> {
+  guesses = suspicion.best_guesses(game.round, seat, game.hand_of(seat))
   var lines = List<Text>()
   for knock in 0..min(game.round.route.size, game.players.size) {
     rival = game.round.seat_at(knock)
     if rival == seat { continue }
-    guess = suspicion.best_guess(game.round, rival, game.hand_of(seat))
+    guess = guesses[rival]
     percent = (guess.chance * 100.0).to_int() else panic("a chance is from 0 to 1")
     wager = "{game.players[rival].name} has card {letter(guess.card)}, {hedge(percent)}."
     lines.push("{game.players[seat].name} mutters, \"{wager}\"")

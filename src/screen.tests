@@ -48,6 +48,27 @@ test "whoever opened the round, the doors and `try` are scored by my own card" (
   }
 }
 
+// Each way to deal different cards to the rivals of seat 1, and how well it explains their knocks.
+fn weighed_deals(game: Game) -> List<(List<Int>, F64)> {
+  own = game.hand_of(1)
+  firsts = suspicion.card_chances(game.round, 0, own)
+  if game.players.size == 2 {
+    return List.filled_by(6, first => ([first, own], firsts[first]))
+  }
+
+  thirds = suspicion.card_chances(game.round, 2, own)
+  var deals = List<(List<Int>, F64)>()
+  for first in 0..6 {
+    for third in 0..6 {
+      if first != third {
+        deals.push(([first, own, third], firsts[first] * thirds[third]))
+      }
+    }
+  }
+
+  deals
+}
+
 test "a gossip mutters its honest guess at each rival who has knocked" (
   seed: Int,
   player_count: PlayerCount,
@@ -62,11 +83,15 @@ test "a gossip mutters its honest guess at each rival who has knocked" (
     lines = suspicions(game, 1)
     expect lines.size == rivals.size
 
+    deals = weighed_deals(game)
+    (likeliest, _) = deals.max_by(((_, weight)) => weight) else panic("there are deals")
     for at, rival in rivals {
-      chances = suspicion.card_chances(game.round, rival, game.hand_of(1))
-      likeliest = chances.find_max_by(chance => chance) else panic("there are cards")
-      expect likeliest != game.hand_of(1)
-      expect lines[at].starts_with("P1 mutters, \"P{rival} has card {letter(likeliest)}, ")
+      card = likeliest[rival]
+      chance = deals.sum(((cards, weight)) => if cards[rival] == card { weight } else { 0.0 })
+        / deals.sum(((_, weight)) => weight)
+      sureness = hedge((chance * 100.0).to_int() else panic("a chance is a number"))
+      expect card != game.hand_of(1)
+      expect lines[at] == "P1 mutters, \"P{rival} has card {letter(card)}, {sureness}.\""
     }
   }
 }

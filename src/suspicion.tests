@@ -19,6 +19,13 @@ test "whatever a rival does, only one's own card is ruled out" {
   expect (chances.sum() - 1.0).abs() < 1e-9
 }
 
+test "a gossip considers each way to deal the other cards" {
+  var rng = random.new(1)
+  possible = theories(Round.new(Deal.new(edit rng), 3, 1), own_seat: 1, own_card: 4)
+  expect Set.of(possible.map(theory => theory.cards)).size == 20 and possible.size == 20
+  expect possible.all(theory => theory.cards[1] == 4 and Set.of(theory.cards).size == 3)
+}
+
 test "a player who heads straight for their card is usually found out" {
   var right = 0
   for seed in 0..40 {
@@ -37,7 +44,7 @@ test "a player who heads straight for their card is usually found out" {
       round.knock(door else panic("no doors"))
     }
 
-    if best_guess(round, 0, own_card: 0).card == card { right += 1 }
+    if best_guesses(round, own_seat: 1, own_card: 0)[0].card == card { right += 1 }
   }
 
   expect right >= 28  // Blind guesses would get 8.
