@@ -273,3 +273,8 @@ test "a gossip doesn't swear that two rivals hold one card" with scenarios {
     expect wagers.size == 2 and wagers.count(wager => wager.contains(" has card {card},")) <= 1
   }
 }
+
+test "a game doesn't begin by giving away the seed that dealt the cards" with scenarios {
+  (opening, _) = run_game("Ann Bob").stdout.cut_text("Ann, press Enter")
+  expect not opening.bytes.any(byte => byte.is_digit())
+}
