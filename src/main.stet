@@ -34,6 +34,13 @@ claim never uses screen.secret_card except [play.show_card, screen.round_end]
 // Only a gossip mutters, since its guesses say something about its own card.
 claim before screen.suspicions(game, seat) { game.players[seat].mind is :gossip(_) }
 
+// The seed decides every card. Unless the players chose it, it's one of too many to try them all
+// against the notice board.
+claim before Game.new(_, _, seed) {
+  (any cli.read<Options>(_, _, _, _, _) returned options { options.seed == seed })
+    or any Random.below(choices) returned drawn { drawn == seed and choices >= 1 << 59 }
+}
+
 // Nobody is named the winner before the last door of the last round.
 claim before screen.verdict(game) {
   game.round.route.size == 6 and game.round_number == game.round_count

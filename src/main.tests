@@ -278,3 +278,15 @@ test "a game doesn't begin by giving away the seed that dealt the cards" with sc
   (opening, _) = run_game("Ann Bob").stdout.cut_text("Ann, press Enter")
   expect not opening.bytes.any(byte => byte.is_digit())
 }
+
+test "whatever is asked, no number long enough to be a seed comes before the last line"
+    with scenarios {
+  table = each("--watch", "Ann", "Ann Bob", "Ann Bob --gossips 1")
+  seed = each("", " --seed 918273645")
+  lines = run_game("{table} --rounds 2{seed}", input: curious_input(2)).stdout.lines()
+  expect lines.count(line => line.starts_with("Scores: ")) == 2
+
+  for line in lines[..lines.size - 1] {
+    expect line.bytes.split_where(byte => not byte.is_digit()).all(digits => digits.size <= 2)
+  }
+}
