@@ -8,8 +8,6 @@
   secretly holds one. So people can guess at a gossip's aim just as it guesses at theirs.
 - **Is a card reachable against any rivals?** No. Some route reaches it from the opening sentence,
   and the other players may well spoil that route.
-- **Should the seed be secret until the game ends?** It's printed at the start, so that any game can
-  be played again. A player who runs it in another terminal can learn the others' cards.
 
 ## Rules that must always hold
 1. A neighbor always changes the same sentence in the same way, as their habit says.
@@ -33,6 +31,8 @@
   card, or two rivals of holding the same one.
 - When people share a screen, a card is shown only after a prompt, and then scrolled away by blank
   lines. Nothing stops a player from scrolling back. Doors and `try` then show no points.
+- The seed gives away every card, so it's printed last, when the game is over or abandoned. It isn't
+  printed after Ctrl-C, or if the players gave it themselves.
 - Names can't be blank or have control characters, and must differ by more than case.
 - `quit` or the end of input abandons the game with no winner, and exits with 0. A bad command line
   exits with 2, and input that can't be read with 1.

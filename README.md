@@ -32,7 +32,8 @@ Build it with `stet build`, and then:
     tmp/main --watch --seed 3     # watch the game above
 
 On your turn, type a door's number or a neighbor's name. `try 4 1 7` shows what those doors would do
-without knocking. There are also `look`, `card`, `board`, `help` and `quit`.
+without knocking. There are also `look`, `card`, `board`, `help` and `quit`. A game ends by printing
+the `--seed` that deals it again, unless you gave one.
 
 ## How sure it is
 
@@ -64,12 +65,14 @@ Proved, of the secret cards:
   been answered. That the prompt names its holder, and that it's then scrolled away, is only tested.
 - `card` shows the card of the player whose turn it is, and reads no other. No gossip's card is
   shown before the last door.
+- A seed that the players didn't choose is drawn at random from at least 2^59. That it's printed
+  only when the game has ended is only tested.
 - Outside src/game.stet, the only code that can read a secret card is the code for the doors, `try`,
   a player's own card, the muttering and the end of a round. Inside that file there's no such limit.
 
 These proofs are about calls that return, so they don't rule out a panic or a hang. Nor do they hide
-what a player can work out: a gossip's knocks and guesses say something about its own card, and the
-seed that's printed deals the same cards again.
+what a player can work out: a gossip's knocks and guesses say something about its own card, and
+whoever chooses a `--seed` can look up its cards.
 
 Only tested:
 - That dealing finishes, and that any seat may get any card.

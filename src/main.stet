@@ -46,6 +46,8 @@ claim before screen.verdict(game) {
   game.round.route.size == 6 and game.round_number == game.round_count
 }
 
+const seed_count = 1_000_000_000_000_000_000
+
 type RoundCount = Int where it >= 1
 
 // By the Last Doorstep: steer a rumor from door to door until it matches your secret card.
@@ -74,15 +76,18 @@ fn main() -> u8 {
   }
 
   round_count = options.rounds else (2 * players.size)
-  seed = options.seed else Random.below(1_000_000)
+  seed = options.seed else Random.below(seed_count)
   var game = Game.new(players, round_count, seed)
-  Console.print("BY THE LAST DOORSTEP (seed {seed})\n{help.introduction}")
+  var exit_code: u8 = 0
+  Console.print("BY THE LAST DOORSTEP\n{help.introduction}")
   play.run(edit game) catch e {
     match e {
       play.Abandoned(_) => Console.print("The rumor dies on the doorstep. Goodbye.")
-      io.Error(reason) => return io.report(1, "doorstep: {reason}")
+      io.Error(reason) => exit_code = io.report(1, "doorstep: {reason}")
     }
   }
 
-  0
+  // The seed gives away every card, so it has to wait until nobody is playing.
+  if options.seed is none { Console.print("To deal this game again, add --seed {seed}") }
+  exit_code
 }

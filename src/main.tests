@@ -247,10 +247,12 @@ test "a lone player is shown no card but their own until the last door" with sce
   }
 }
 
-test "a game that's given no seed prints the one that deals it again" with scenarios {
-  printed = run_game("--watch --easy --rounds 1").stdout
-  seed = printed.lines()[0].trim_prefix("BY THE LAST DOORSTEP (seed ").trim_suffix(")")
-  expect run_game("--watch --easy --rounds 1 --seed {seed}").stdout == printed
+test "a game that's given no seed ends with the one that deals it again" with scenarios {
+  table = each("--watch", "Ann")  // Ann's game is abandoned, since there's no input.
+  printed = run_game("{table} --easy --rounds 1").stdout
+  (played, some(seed)) =
+    printed.cut_text("To deal this game again, add --seed ") else panic("the seed is printed")
+  expect run_game("{table} --easy --rounds 1 --seed {seed.trim()}").stdout == played
 }
 
 test "two players play four rounds, with a pause between rounds if any is a person" with scenarios {

@@ -16,7 +16,7 @@ expect_count 6 '^Scores: '
 
 # A player who tries every door in turn finishes a game, whatever is dealt.
 for _ in $(seq 20); do seq 9; done | "$PROGRAM" Ann --gossips 2 > out
-head -n 1 out  # This has the seed, in case of a failure.
+tail -n 1 out  # This has the seed, in case of a failure.
 expect_count 12 '^Ann tells '
 expect_count 1 'the talk of the village\|share the win'
 
@@ -30,3 +30,4 @@ status=0
 "$PROGRAM" < . > out 2>&1 || status=$?
 [ "$status" = 1 ] || { echo "expected exit code 1, but got $status"; exit 1; }
 expect_count 1 '^doorstep: '
+expect_count 1 '^To deal this game again'
