@@ -14,3 +14,7 @@ expect seated([" "]) fails :bad_name
 expect seated(["Ann\nBob"]) fails :bad_name
 expect seated(["Ann", "ANN"]) fails :name_taken
 expect seated(["mrs. prattle"]) fails :name_taken
+
+// U+200B is a space of no width, which comes along with pasted text.
+expect seated(["\u{200b}"]) fails :bad_name
+expect seated(["Ann", "Ann\u{200b}"]) fails :name_taken
