@@ -18,3 +18,19 @@ expect seated(["mrs. prattle"]) fails :name_taken
 // U+200B is a space of no width, which comes along with pasted text.
 expect seated(["\u{200b}"]) fails :bad_name
 expect seated(["Ann", "Ann\u{200b}"]) fails :name_taken
+
+test "a name is judged by what can be seen of it" {
+  for code in 0..=0x10ffff {
+    unseen = Char.of(u32(code)) else continue
+    if not unicode.is_default_ignorable(unseen) { continue }
+    expect seated(["{unseen} {unseen}"]) fails :bad_name
+    if unseen.is_unsafe_to_print() { continue }
+
+    for twin in ["{unseen} Ann", "A{unseen}nn", "ANN {unseen}"] {
+      expect seated(["Ann", twin]) fails :name_taken
+    }
+
+    // Emoji and Persian words need their joiners, so the name itself keeps them.
+    expect seated(["Ann", "B{unseen}ob"]) == ["Ann", "B{unseen}ob"]
+  }
+}
