@@ -33,6 +33,7 @@
   lines. Nothing stops a player from scrolling back. Doors and `try` then show no points.
 - The seed gives away every card, so it's printed last, when the game is over or abandoned. It isn't
   printed after Ctrl-C, or if the players gave it themselves.
-- Names can't be blank or have control characters, and must differ by more than case.
+- Names can't be blank or have control characters, and must differ by more than case. Invisible
+  characters count for nothing, but letters that only look alike are different.
 - `quit` or the end of input abandons the game with no winner, and exits with 0. A bad command line
   exits with 2, and input that can't be read with 1.

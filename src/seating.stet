@@ -13,6 +13,10 @@ pub table Problem | message: LogLine {
   name_taken      | "two players have the same name"
 }
 
+fn visible_part(name: Str) -> Text {
+  unicode.trim(unicode.split_where(name, c => unicode.is_default_ignorable(c)).join(""))
+}
+
 // Seats the people, and then the gossips. With no count given, gossips fill the table up to two.
 pub fn arrange(names: [Text], gossip_count: GossipCount?, wits: Wits) -> List<Player> {
   claim if succeeds { 2 <= result.size <= 3 }
@@ -29,11 +33,12 @@ pub fn arrange(names: [Text], gossip_count: GossipCount?, wits: Wits) -> List<Pl
 
   var taken = Set<Text>()
   for player in players {
-    if player.name.is_empty() or player.name.chars.any(c => c.is_unsafe_to_print()) {
+    seen = visible_part(player.name)
+    if seen.is_empty() or player.name.chars.any(c => c.is_unsafe_to_print()) {
       fail Problem.bad_name
     }
 
-    if not taken.add(unicode.name_key(player.name)) { fail Problem.name_taken }
+    if not taken.add(unicode.name_key(seen)) { fail Problem.name_taken }
   }
 
   players
