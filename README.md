@@ -46,6 +46,7 @@ Proved, of the rules:
   No two cards on the board are the same, and no two players hold the same one.
 - No neighbor hears a rumor twice. A knock is accepted just when the round isn't over and the
   neighbor is on the street and hasn't heard. A refused knock changes nothing.
+- A person knocks only at the door that their last command was read as.
 - Turns go round the table, one knock each, so every player gets as many in a round. A person's turn
   goes to the keyboard, and a gossip's to a gossip. The first knock moves on by a seat each round.
 - A round that's played to its end prints all six retellings, each ending in the whole sentence.
@@ -68,7 +69,9 @@ Proved, of the secret cards:
 - A seed that the players didn't choose is drawn at random from at least 2^59. That it's printed
   only when the game has ended is only tested.
 - Outside src/game.stet, the only code that can read a secret card is the code for the doors, `try`,
-  a player's own card, the muttering and the end of a round. Inside that file there's no such limit.
+  a player's own card, the muttering and the end of a round. Only a turn can knock, and just once,
+  even in a copy of the game, and only a gossip's turn can ask which door a card would pick. Inside
+  that file there are no such limits.
 
 These proofs are about calls that return, so they don't rule out a panic or a hang. Nor do they hide
 what a player can work out: a gossip's knocks and guesses say something about its own card, and

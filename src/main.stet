@@ -18,6 +18,11 @@ claim never uses Game.hand_of except [
   screen.round_end,
 ]
 
+// A card also shows in the door that a gossip would pick for it, and in the totals of a copy of the
+// game that's played to its end. So those calls are only for making a real knock.
+claim never uses Game.gossip_door except [play.gossip_turn]
+claim never uses Game.knock except [play.human_turn, play.gossip_turn]
+
 // The doors and `try` use the card of whoever is to knock, so they're never shown for a gossip.
 claim before screen.doors(game) { game.is_human_turn() }
 claim before screen.imagined(game, _) { game.is_human_turn() }

@@ -77,6 +77,13 @@ fn human_turn(edit game: Game, edit input: io.Reader) {
   claim if succeeds { game.round.route.size == old game.round.route.size + 1 }
   claim before show_card(shown, seat, _) { seat == shown.round.seat_to_knock() }
 
+  // Only the door that was just named is tried, and only until a knock is accepted.
+  claim before Game.knock(_, door) {
+    last command.parse returned some(:knock(named)) and named == door
+  }
+
+  claim before Game.knock(_, _) { Game.knock never returned _ }
+
   Console.print(screen.doors(game))
   loop {
     line = ask(edit input, screen.prompt(game))
@@ -121,6 +128,10 @@ fn show_card(game: Game, seat: Size, edit input: io.Reader) {
 
 fn gossip_turn(edit game: Game, wits: Wits) {
   claim game.round.route == old game.round.route + [(old game).gossip_door(wits)]
+  claim Game.knock.calls.size <= 1
+
+  // After the knock it's a rival's turn, so asking for a door then would read the rival's card.
+  claim before Game.gossip_door(_, _) { Game.knock never called }
 
   mutter(game, game.round.seat_to_knock())
   game.knock(game.gossip_door(wits)) catch _ { panic("a gossip picks an open door") }
