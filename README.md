@@ -49,8 +49,8 @@ Proved, of the rules:
 - A person knocks only at the door that their last command was read as.
 - Turns go round the table, one knock each, so every player gets as many in a round. A person's turn
   goes to the keyboard, and a gossip's to a gossip. The first knock moves on by a seat each round.
-- A round that's played to its end prints all six retellings, each ending in the whole sentence.
-  Their order, and the names in them, are only tested.
+- A round that's played to its end prints all six retellings, each ending in a sentence that has all
+  five parts. Their order, the order of the words, and who's said to tell whom are only tested.
 - The last knock adds to each total the points for that player's own card, as given above, and no
   other knock scores. A card that comes true outscores every other card.
 - The verdict comes only after the last door of the last round, and the leaders are just those with
@@ -64,8 +64,8 @@ Proved, of the secret cards:
 - The screen counts as shared just when two or more people play. Then the doors and `try` read the
   same whatever cards anyone holds, and until the last door a card is shown only after a prompt has
   been answered. That the prompt names its holder, and that it's then scrolled away, is only tested.
-- `card` shows the card of the player whose turn it is, and reads no other. No gossip's card is
-  shown before the last door.
+- `card` shows the sentence on the card of the player whose turn it is, and reads no other. Its
+  letter is only tested. No gossip's card is shown before the last door.
 - A seed that the players didn't choose is drawn at random from at least 2^59. That it's printed
   only when the game has ended is only tested.
 - Outside src/game.stet, the only code that can read a secret card is the code for the doors, `try`,

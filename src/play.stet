@@ -115,6 +115,10 @@ fn show_card(game: Game, seat: Size, edit input: io.Reader) {
     shown == seat and (not has_two_people(game.players) or pause returned _)
   }
 
+  claim if succeeds {
+    any screen.secret_card(_, _) returned text { Console.print(text) called }
+  }
+
   if not game.is_screen_shared() {
     Console.print(screen.secret_card(game, seat))
     return
@@ -150,5 +154,9 @@ fn ask(edit input: io.Reader, question: Str) -> Text {
 }
 
 fn pause(edit input: io.Reader, message: Str) {
+  // It goes on only when the message has been printed, and then a line has been read.
+  claim before io.Reader.read_line(_, _) { Console.print(message) called }
+  claim if succeeds { io.Reader.read_line returned some(_) }
+
   if command.parse(ask(edit input, message), street: []) is some(:quit) { fail Abandoned {} }
 }

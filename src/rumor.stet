@@ -61,6 +61,12 @@ pub table Times.text(self) -> Str {
 pub data Rumor { who: Person, deed: Deed, whom: Person, place: Place, times: Times }
 
 pub fn Rumor.sentence(self) -> Text {
+  // No part is left out.
+  claim result.contains(@who.villager.name) and result.contains(@who.kin.suffix)
+  claim result.contains(@whom.villager.name) and result.contains(@whom.kin.suffix)
+  claim result.contains(@deed.name)
+  claim result.contains(@place.text) and result.contains(@times.text())
+
   culprit = "The {@who.villager.name}{@who.kin.suffix}"
   "{culprit} {@deed.name} {@whom.text()} {@place.text} {@times.text()}."
 }

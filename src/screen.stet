@@ -33,6 +33,8 @@ pub fn round_start(game: Game) -> Text {
 }
 
 pub fn secret_card(game: Game, seat: Size) -> Text {
+  claim result.ends_with(game.card_of(seat).aim.sentence())
+
   "{game.players[seat].name} holds card {letter(game.hand_of(seat))}:\n  {game.card_of(seat).aim.sentence()}"
 }
 
