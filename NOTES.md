@@ -8,6 +8,13 @@
   secretly holds one. So people can guess at a gossip's aim just as it guesses at theirs.
 - **Is a card reachable against any rivals?** No. Some route reaches it from the opening sentence,
   and the other players may well spoil that route.
+- **Should a gossip guess aloud before the last door?** It does, and it never names its own card, so
+  each card that it names is one that it can't hold. It could wait for the last door, or bluff.
+- **Is scrolling enough to hide a card on a shared screen?** Anyone can scroll back, one Enter too
+  many shows the next person's card, and a `try` stays in view. The game could clear the terminal,
+  though that isn't printing whole lines, and have each person type their name to see their card.
+- **Should `--rounds` have to be a multiple of the players?** Any number is accepted, so one player
+  may get the last knock, which is the strongest, once more than another.
 
 ## Rules that must always hold
 1. A neighbor always changes the same sentence in the same way, as their habit says.
@@ -30,10 +37,10 @@
   It says aloud the deal that it thinks likeliest, so it never suspects a rival of holding its own
   card, or two rivals of holding the same one.
 - When people share a screen, a card is shown only after a prompt, and then scrolled away by blank
-  lines. Nothing stops a player from scrolling back. Doors and `try` then show no points.
+  lines. Doors and `try` then show no points.
 - The seed gives away every card, so it's printed last, when the game is over or abandoned. It isn't
   printed after Ctrl-C, or if the players gave it themselves.
 - Names can't be blank or have control characters, and must differ by more than case. Invisible
   characters count for nothing, but letters that only look alike are different.
 - `quit` or the end of input abandons the game with no winner, and exits with 0. A bad command line
-  exits with 2, and input that can't be read with 1.
+  exits with 2, input that can't be read with 1, lost output with 101 and a closed pipe with 141.

@@ -66,8 +66,8 @@ Proved, of the secret cards:
   been answered. That the prompt names its holder, and that it's then scrolled away, is only tested.
 - `card` shows the sentence on the card of the player whose turn it is, and reads no other. Its
   letter is only tested. No gossip's card is shown before the last door.
-- A seed that the players didn't choose is drawn at random from at least 2^59. That it's printed
-  only when the game has ended is only tested.
+- A seed that the players didn't choose is drawn at random from at least 2^59. That main, which
+  holds it, doesn't give it away until the game has ended is only tested.
 - Outside src/game.stet, the only code that can read a secret card is the code for the doors, `try`,
   a player's own card, the muttering and the end of a round. Only a turn can knock, and just once,
   even in a copy of the game, and only a gossip's turn can ask which door a card would pick. Inside
