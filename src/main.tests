@@ -292,3 +292,14 @@ test "whatever is asked, no number long enough to be a seed comes before the las
     expect line.bytes.split_where(byte => not byte.is_digit()).all(digits => digits.size <= 2)
   }
 }
+
+test "one Enter too many doesn't show the next person's card" with scenarios {
+  printed = run_game("Ann Bob --seed 3", input: "Ann\n\n\n").stdout
+  expect printed.contains("Ann holds card D:") and not printed.contains("Bob holds card")
+}
+
+test "one Enter too many at the scores doesn't show a card of the next round" with scenarios {
+  printed = run_game("Ann Bob --seed 3", input: "Ann\n\nBob\n\n1\n2\n3\n4\n5\n6\n\n\n").stdout
+  (_, some(next_round)) = printed.cut_text("for the next rumor.") else panic("the round ends")
+  expect not next_round.contains("holds card")
+}
