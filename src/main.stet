@@ -1,6 +1,6 @@
 import cli
 import io
-import ./game { Game }
+import ./game { Game, has_two_people }
 import ./gossip { Wits }
 import ./help
 import ./play
@@ -32,6 +32,14 @@ claim before screen.round_end(game) { game.round.route.size == 6 }
 
 claim before screen.secret_card(game, seat) {
   game.round.route.size == 6 or game.players[seat].mind is :human
+}
+
+// On a shared screen, a card is shown during play only if the latest line was its holder's name.
+claim before screen.secret_card(game, seat) {
+  game.round.route.size == 6
+    or not has_two_people(game.players)
+    or (last io.Reader.read_line returned some(line)
+      and seating.is_name_of(game.players[seat], line))
 }
 
 claim never uses screen.secret_card except [play.show_card, screen.round_end]

@@ -1,4 +1,5 @@
 // These tests run the real main on a simulated machine.
+import random
 import server/scenarios { CommandResult, becomes_true, run_command, start_command }
 import ./game { Player }
 import ./neighbors { Neighbor }
@@ -302,4 +303,62 @@ test "one Enter too many at the scores doesn't show a card of the next round" wi
   printed = run_game("Ann Bob --seed 3", input: "Ann\n\nBob\n\n1\n2\n3\n4\n5\n6\n\n\n").stdout
   (_, some(next_round)) = printed.cut_text("for the next rumor.") else panic("the round ends")
   expect not next_round.contains("holds card")
+}
+
+// Lines that could be typed at any prompt, each with the person whose name it is.
+const stray_lines: List<(Text, Text?)> = [
+  ("Ann", "Ann"),
+  (" aNN\t", "Ann"),
+  ("Bob", "Bob"),
+  ("\u{200b} B\u{ad}OB", "Bob"),
+  ("Cy", "Cy"),
+  ("cy\u{a0}", "Cy"),
+  ("", none),
+  ("\u{200b} ", none),
+  ("An", none),
+  ("Ann Bob", none),
+  ("Mrs. Prattle", none),
+  ("card", none),
+  ("try 1", none),
+  ("sid", none),
+]
+
+test "whatever is typed on a shared screen, a card follows its holder's name and nothing else" (
+  seed: Int,
+) with scenarios {
+  set_time_limit(120s)
+  var rng = random.new(seed)
+  table = ["Ann Bob", "Ann Bob Cy", "Ann Bob --gossips 1 --easy"][rng.below(3)]
+  choices = stray_lines + List.filled_by(9, at => ("{at + 1}", none))
+  typed = List.filled_by(2000, _ => choices[rng.below(choices.size)])
+  input = typed.map(((text, _)) => "{text}\n").join("")
+  lines = run_game("{table} --rounds 2 --seed {seed}", input: input).stdout.lines()
+  expect lines.count(line => line.starts_with("Scores: ")) == 2
+
+  // Each question takes one line of the input, so the two can be read side by side.
+  var answered = 0, is_revealing = false, holder: Text? = none
+  for at, line in lines {
+    if line.starts_with("By the last doorstep, ") { is_revealing = true }
+    if line.starts_with("Scores: ") { is_revealing = false }
+    if line.cut_text(" holds card ") is (name, some(_)) { expect is_revealing or holder == name }
+
+    holder = none
+    asked = ["Ann", "Bob", "Cy"].first_where(name => {
+      line == "{name}, type your name when the others have looked away."
+        or line == "Type {name} to see the card, or quit to leave."
+    })
+
+    if asked is some(name) {
+      if typed[answered].1 == name {
+        expect lines[at + 1].starts_with("{name} holds card ")
+        holder = name
+      } else {
+        expect lines[at + 1] == "Type {name} to see the card, or quit to leave."
+      }
+    }
+
+    if asked is not none or line.starts_with("Press Enter") or line.contains(", which door?") {
+      answered += 1
+    }
+  }
 }

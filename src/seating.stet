@@ -13,8 +13,14 @@ pub table Problem | message: LogLine {
   name_taken      | "two players have the same name"
 }
 
-fn visible_part(name: Str) -> Text {
-  unicode.trim(unicode.split_where(name, c => unicode.is_default_ignorable(c)).join(""))
+// What tells names apart. Case, invisible characters and spaces at either end don't count.
+fn name_key(name: Str) -> Text {
+  unicode.name_key(unicode.split_where(name, c => unicode.is_default_ignorable(c)).join(""))
+}
+
+// Whether the whole of a typed line is the player's name.
+pub fn is_name_of(player: Player, line: [u8]) -> Bool {
+  line.utf8() is some(typed) and name_key(typed) == name_key(player.name)
 }
 
 // Seats the people, and then the gossips. With no count given, gossips fill the table up to two.
@@ -33,12 +39,12 @@ pub fn arrange(names: [Text], gossip_count: GossipCount?, wits: Wits) -> List<Pl
 
   var taken = Set<Text>()
   for player in players {
-    seen = visible_part(player.name)
-    if seen.is_empty() or player.name.chars.any(c => c.is_unsafe_to_print()) {
+    key = name_key(player.name)
+    if key.is_empty() or player.name.chars.any(c => c.is_unsafe_to_print()) {
       fail Problem.bad_name
     }
 
-    if not taken.add(unicode.name_key(seen)) { fail Problem.name_taken }
+    if not taken.add(key) { fail Problem.name_taken }
   }
 
   players
