@@ -10,9 +10,8 @@
   and the other players may well spoil that route.
 - **Should a gossip guess aloud before the last door?** It does, and it never names its own card, so
   each card that it names is one that it can't hold. It could wait for the last door, or bluff.
-- **Is scrolling enough to hide a card on a shared screen?** Anyone can scroll back, one Enter too
-  many shows the next person's card, and a `try` stays in view. The game could clear the terminal,
-  though that isn't printing whole lines, and have each person type their name to see their card.
+- **Is scrolling enough to hide a card on a shared screen?** Anyone can scroll back, and a `try`
+  stays in view. The game could clear the terminal, though that isn't printing whole lines.
 - **Should `--rounds` have to be a multiple of the players?** Any number is accepted, so one player
   may get the last knock, which is the strongest, once more than another.
 
@@ -26,6 +25,10 @@
 6. I get to read every retelling in full.
 7. I get as many knocks in a round as anyone else.
 8. Until the last door, I'm shown no player's card but my own, and no other person is shown mine.
+9. On a shared screen, until the last door, my card is shown only straight after my name has been
+   typed at the prompt that asks me for it.
+10. A wrong answer to that prompt costs me nothing: I can still see my card, and it's still the same
+    player's knock.
 
 ## Other rules
 - Each round has a new street, drawn from fourteen neighbors: three who change the people, and two
@@ -36,8 +39,11 @@
 - A sharp gossip knocks for its lead over its rivals, so it may give up a point to cost them more.
   It says aloud the deal that it thinks likeliest, so it never suspects a rival of holding its own
   card, or two rivals of holding the same one.
-- When people share a screen, a card is shown only after a prompt, and then scrolled away by blank
-  lines. Doors and `try` then show no points.
+- When people share a screen, each is asked for their name at the start of a round, and for `card`.
+  The whole line is compared as two players' names are. Any other line gets a one-line reminder,
+  except `quit`, which leaves unless it's that person's name.
+- On a shared screen, Enter scrolls a card away by blank lines, and doors and `try` show no points.
+  A line answers only one prompt.
 - The seed gives away every card, so it's printed last, when the game is over or abandoned. It isn't
   printed after Ctrl-C, or if the players gave it themselves.
 - Names can't be blank or have control characters, and must differ by more than case. Invisible

@@ -145,7 +145,7 @@ test "a table that can't play is refused" with scenarios {
 }
 
 test "people who share a screen see their cards in private" with scenarios {
-  input = "\n\n\n\n" + "1\ntry 2\ncard\n\n\n2\n3\n4\n5\n6\n"
+  input = "Ann\n\nBob\n\n" + "1\ntry 2\ncard\nBob\n\n2\n3\n4\n5\n6\n"
   printed = run_game("Ann Bob --rounds 1 --seed 3", input: input).stdout
   expect_every_retelling(printed, 3)
 
@@ -163,12 +163,18 @@ test "people who share a screen see their cards in private" with scenarios {
 
 test "a person who plays alone sees their card at once" with scenarios {
   expect run_game("--seed 3", input: "card\n").stdout.contains("quit)\nNewcomer holds card D:\n")
+
+  printed = run_game("Ann --seed 3", input: "card\nquit\n").stdout
+  prompt = "Ann, which door? (a number, try, card, board, help or quit)\n"
+  expect printed.starts_with("{greeting}\n=== Round 1 of 4 ===\n")
+  expect printed.ends_with("{prompt}Ann {card_d}{prompt}{goodbye}")
 }
 
 // Asks every question before it tries each door in turn, which gets through any game.
 fn curious_input(round_count: Int) -> Text {
-  // If the screen is shared, `card` takes the two blank lines.
-  doors = List.filled_by(9, at => "card\n\n\nboard\ntry {at + 1}\n{at + 1}\n").join("")
+  // If the screen is shared, `card` takes one of the names and the blank line after it.
+  names = "Ann\n\nBob\n\nCy\n\n"
+  doors = List.filled_by(9, at => "card\n{names}board\ntry {at + 1}\n{at + 1}\n").join("")
   doors.repeat(8 * round_count)
 }
 
@@ -189,7 +195,11 @@ test "at any table of several people, each sees their card in private in every r
     for at, line in lines {
       (name, some(_)) = line.cut_text(" holds card ") else continue
       expect name != "Mrs. Prattle"
-      expect lines[at - 1] == "{name}, press Enter when the others have looked away."
+      asked_at = lines[..at].find_last_where(earlier => {
+        earlier != "Type {name} to see the card, or quit to leave."
+      }) else panic("something is printed before a card")
+
+      expect lines[asked_at] == "{name}, type your name when the others have looked away."
       expect lines[at + 2] == "Press Enter to hide it."
       expect lines[at + 3..at + 103].all(blank => blank.is_empty())
     }
@@ -201,7 +211,7 @@ test "a card isn't shown until its holder answers, nor hidden until they've read
   waiting = run_game("Ann Bob --seed 3", input: each("", "quit\n")).stdout
   expect waiting.ends_with("looked away.\nThe rumor dies on the doorstep. Goodbye.\n")
 
-  reading = run_game("Ann Bob --seed 3", input: "\n").stdout
+  reading = run_game("Ann Bob --seed 3", input: "Ann\n").stdout
   expect reading.ends_with("Press Enter to hide it.\nThe rumor dies on the doorstep. Goodbye.\n")
 }
 
@@ -222,7 +232,7 @@ test "every kind of table plays a whole game by the rules" with scenarios {
 }
 
 test "a card that comes true is announced word for word" with scenarios {
-  input = "\n\n\n\nthea\nopal\ngus\nvera\nsid\ncuthbert\n"
+  input = "Ann\n\nBob\n\nthea\nopal\ngus\nvera\nsid\ncuthbert\n"
   printed = run_game("Ann Bob --rounds 1 --seed 3", input: input).stdout
   expect printed.contains("  Word for word! 7 points.\nBob holds card E:")
   expect_fair_game(printed, ["Ann", "Bob"], 1, 3)
@@ -265,7 +275,7 @@ test "two players play four rounds, with a pause between rounds if any is a pers
 }
 
 test "`look` shows the doors again, and so does hiding a card" with scenarios {
-  (table, input) = each(("Ann", "look\n"), ("Ann Bob", "\n\n\n\ncard\n\n\n"))
+  (table, input) = each(("Ann", "look\n"), ("Ann Bob", "Ann\n\nBob\n\ncard\nAnn\n\n"))
   expect run_game("{table} --seed 3", input: input).stdout.count("\nRumor:  ") == 2
 }
 
@@ -278,7 +288,7 @@ test "a gossip doesn't swear that two rivals hold one card" with scenarios {
 }
 
 test "a game doesn't begin by giving away the seed that dealt the cards" with scenarios {
-  (opening, _) = run_game("Ann Bob").stdout.cut_text("Ann, press Enter")
+  (opening, _) = run_game("Ann Bob").stdout.cut_text("Ann, type your name")
   expect not opening.bytes.any(byte => byte.is_digit())
 }
 
@@ -294,15 +304,59 @@ test "whatever is asked, no number long enough to be a seed comes before the las
   }
 }
 
+// The pieces of a shared screen's transcript, with the first two cards that seed 3 deals.
+const greeting = "BY THE LAST DOORSTEP\n{help.introduction}\n"
+const card_d = "holds card D:\n  The goat's cousin hugged the miller in the barn six times.\n"
+const card_e = "holds card E:\n  The baker hugged the miller's cousin in the church twice.\n"
+const hidden = "Press Enter to hide it.\n" + "\n".repeat(100)
+const goodbye = "The rumor dies on the doorstep. Goodbye.\n"
+
+fn asking(name: Str, wrong_answers: Size = 0) -> Text {
+  "\n{name}, type your name when the others have looked away.\n"
+    + "Type {name} to see the card, or quit to leave.\n".repeat(wrong_answers)
+}
+
 test "one Enter too many doesn't show the next person's card" with scenarios {
-  printed = run_game("Ann Bob --seed 3", input: "Ann\n\n\n").stdout
-  expect printed.contains("Ann holds card D:") and not printed.contains("Bob holds card")
+  expect run_game("Ann Bob --seed 3", input: "Ann\n\n\n") == CommandResult {
+    stdout: "{greeting}{asking("Ann")}Ann {card_d}{hidden}{asking("Bob", 1)}{goodbye}",
+  }
 }
 
 test "one Enter too many at the scores doesn't show a card of the next round" with scenarios {
   printed = run_game("Ann Bob --seed 3", input: "Ann\n\nBob\n\n1\n2\n3\n4\n5\n6\n\n\n").stdout
-  (_, some(next_round)) = printed.cut_text("for the next rumor.") else panic("the round ends")
-  expect not next_round.contains("holds card")
+  expect printed.ends_with(
+    "\nScores: Ann 1, Bob 1\n\nPress Enter for the next rumor.\n{asking("Ann", 1)}{goodbye}"
+  )
+}
+
+test "only the whole name shows a card, and `quit` leaves without it" with scenarios {
+  expect run_game("Ann Bob --seed 3", input: "\nBob\n1\ncard\nAn\nAnn Bob\nquit\nAnn\n")
+    == CommandResult { stdout: "{greeting}{asking("Ann", 6)}{goodbye}" }
+}
+
+test "`card` asks for the name too, and a door that's typed there is no knock" with scenarios {
+  input = "  aNN \n\nB\u{200b}OB\n\ncard\n\n2\nAnn\n\n1\nquit\n"
+  printed = run_game("Ann Bob --seed 3", input: input).stdout
+  expect printed.starts_with(
+    "{greeting}{asking("Ann")}Ann {card_d}{hidden}{asking("Bob")}Bob {card_e}{hidden}\n=== Round 1"
+  )
+  expect printed.contains("help or quit)\n{asking("Ann", 2)}Ann {card_d}{hidden}Rumor:  ")
+  expect printed.count(" tells ") == 1 and printed.contains("\nAnn tells Cuthbert, ")
+  expect printed.ends_with("Bob, which door? (a number, try, card, board, help or quit)\n{goodbye}")
+}
+
+test "a name that's typed to hide a card doesn't show the next one" with scenarios {
+  input = "Mary\nmary ann\nZoë\n\nZOË\n"
+  mary_ann = "{asking("Mary Ann", 1)}Mary Ann {card_d}{hidden}"
+  zoe = "{asking("Zoë", 1)}Zoë {card_e}Press Enter to hide it.\n"
+  expect run_game("'Mary Ann' Zoë --gossips 1 --seed 3", input: input)
+    == CommandResult { stdout: "{greeting}{mary_ann}{zoe}{goodbye}" }
+}
+
+test "`quit` is a name only at the prompt of a person called Quit" with scenarios {
+  expect run_game("Quit Bob --seed 3", input: "quit\n\nquit\nBob\n") == CommandResult {
+    stdout: "{greeting}{asking("Quit")}Quit {card_d}{hidden}{asking("Bob")}{goodbye}",
+  }
 }
 
 // Lines that could be typed at any prompt, each with the person whose name it is.

@@ -1,10 +1,11 @@
 // Runs a game at the terminal, a whole line at a time.
 import io
 import ./command
-import ./game { Game, has_two_people }
+import ./game { Game, Player, has_two_people }
 import ./gossip { Wits }
 import ./help
 import ./screen
+import ./seating
 
 // A player quit, or the input ended.
 pub type Abandoned {}
@@ -87,7 +88,7 @@ fn human_turn(edit game: Game, edit input: io.Reader) {
   Console.print(screen.doors(game))
   loop {
     line = ask(edit input, screen.prompt(game))
-    match command.parse(line, game.round.deal.street) {
+    match command.parse(line.utf8_lossy(), game.round.deal.street) {
       none => Console.print("That's neither a door nor a command. Type help to see them.")
       some(:look) => Console.print(screen.doors(game))
       some(:imagine(route)) => Console.print(screen.imagined(game, route))
@@ -112,7 +113,13 @@ fn human_turn(edit game: Game, edit input: io.Reader) {
 
 fn show_card(game: Game, seat: Size, edit input: io.Reader) {
   claim before screen.secret_card(_, shown) {
-    shown == seat and (not has_two_people(game.players) or pause returned _)
+    shown == seat and (not has_two_people(game.players) or wait_for_name returned _)
+  }
+
+  claim before screen.secret_card(_, _) {
+    not has_two_people(game.players)
+      or (last io.Reader.read_line returned some(line)
+        and seating.is_name_of(game.players[seat], line))
   }
 
   claim if succeeds {
@@ -124,10 +131,23 @@ fn show_card(game: Game, seat: Size, edit input: io.Reader) {
     return
   }
 
-  pause(edit input, "\n{game.players[seat].name}, press Enter when the others have looked away.")
+  wait_for_name(edit input, game.players[seat])
   Console.print(screen.secret_card(game, seat))
   pause(edit input, "Press Enter to hide it.")
   for _ in 0..lines_to_hide { Console.print("") }
+}
+
+// The name is tried before `quit`, since somebody may be called Quit.
+fn wait_for_name(edit input: io.Reader, holder: Player) {
+  claim if succeeds {
+    last io.Reader.read_line returned some(line) and seating.is_name_of(holder, line)
+  }
+
+  var line = ask(edit input, screen.name_prompt(holder))
+  while not seating.is_name_of(holder, line) {
+    if is_quit(line) { fail Abandoned {} }
+    line = ask(edit input, screen.name_reminder(holder))
+  }
 }
 
 fn gossip_turn(edit game: Game, wits: Wits) {
@@ -147,16 +167,17 @@ fn mutter(game: Game, seat: Size) {
   }
 }
 
-fn ask(edit input: io.Reader, question: Str) -> Text {
+fn ask(edit input: io.Reader, question: Str) -> List<u8> {
   Console.print(question)
-  line = input.read_line() else fail Abandoned {}
-  line.utf8_lossy()
+  input.read_line() else fail Abandoned {}
 }
+
+fn is_quit(line: [u8]) -> Bool { command.parse(line.utf8_lossy(), street: []) is some(:quit) }
 
 fn pause(edit input: io.Reader, message: Str) {
   // It goes on only when the message has been printed, and then a line has been read.
   claim before io.Reader.read_line(_, _) { Console.print(message) called }
   claim if succeeds { io.Reader.read_line returned some(_) }
 
-  if command.parse(ask(edit input, message), street: []) is some(:quit) { fail Abandoned {} }
+  if is_quit(ask(edit input, message)) { fail Abandoned {} }
 }

@@ -1,7 +1,7 @@
 // The words that the game prints. Each function returns whole lines, without a final newline.
 import unicode
 import ./deal { CardIndex, route_length }
-import ./game { Game, has_two_people, look_alike }
+import ./game { Game, Player, has_two_people, look_alike }
 import ./neighbors { Neighbor }
 import ./round { Refusal, Round }
 import ./rumor { Rumor }
@@ -30,6 +30,14 @@ pub fn round_start(game: Game) -> Text {
     The rumor begins:
       {game.round.deal.opening.sentence()}
     """
+}
+
+pub fn name_prompt(holder: Player) -> Text {
+  "\n{holder.name}, type your name when the others have looked away."
+}
+
+pub fn name_reminder(holder: Player) -> Text {
+  "Type {holder.name} to see the card, or quit to leave."
 }
 
 pub fn secret_card(game: Game, seat: Size) -> Text {

@@ -19,6 +19,15 @@ expect seated(["mrs. prattle"]) fails :name_taken
 expect seated(["\u{200b}"]) fails :bad_name
 expect seated(["Ann", "Ann\u{200b}"]) fails :name_taken
 
+fn person(name: Str) -> Player { Player { name, mind: :human } }
+
+expect is_name_of(person("Zoë"), " ZOE\u{308}\t")
+expect not is_name_of(person("Zoë"), "Zoe")
+expect not is_name_of(person("Mary Ann"), "MaryAnn")
+
+// A byte that isn't text doesn't pass for the character that would be printed in its place.
+expect not is_name_of(person("Z\u{fffd}"), ['Z', 0xff])
+
 test "a name is judged by what can be seen of it" {
   for code in 0..=0x10ffff {
     unseen = Char.of(u32(code)) else continue
@@ -28,6 +37,7 @@ test "a name is judged by what can be seen of it" {
 
     for twin in ["{unseen} Ann", "A{unseen}nn", "ANN {unseen}"] {
       expect seated(["Ann", twin]) fails :name_taken
+      expect is_name_of(person("Ann"), twin) and is_name_of(person(twin), "Ann")
     }
 
     // Emoji and Persian words need their joiners, so the name itself keeps them.
