@@ -416,3 +416,18 @@ test "whatever is typed on a shared screen, a card follows its holder's name and
     }
   }
 }
+
+test "wrong answers at every prompt for a name change nothing but the reminders" (
+  guesses: List<Text>,
+) with scenarios {
+  wrong = guesses.map(guess => "{guess.replace("\n", "")}#\n").join("") + "\n4\ntry 4\nhelp\n"
+  script = "?Ann\n\n?Bob\n\ncard\n?Ann\n\n1\ncard\n?Bob\n\n2\n3\n4\n5\n6\n\n?Ann\n"
+  smooth = run_game("Ann Bob --seed 3", input: script.replace("?", "")).stdout
+  clumsy = run_game("Ann Bob --seed 3", input: script.replace("?", wrong)).stdout
+  expect smooth.count("looked away.\n") == 5
+
+  reminded = smooth
+    .replace(asking("Ann"), asking("Ann", guesses.size + 4))
+    .replace(asking("Bob"), asking("Bob", guesses.size + 4))
+  expect clumsy == reminded
+}

@@ -85,6 +85,9 @@ fn human_turn(edit game: Game, edit input: io.Reader) {
 
   claim before Game.knock(_, _) { Game.knock never returned _ }
 
+  // Nothing else that's typed changes the game, so it's still the same player's knock.
+  claim before Game.knock(now, _) { identical(now, old game) }
+
   Console.print(screen.doors(game))
   loop {
     line = ask(edit input, screen.prompt(game))
@@ -112,13 +115,11 @@ fn human_turn(edit game: Game, edit input: io.Reader) {
 }
 
 fn show_card(game: Game, seat: Size, edit input: io.Reader) {
-  claim before screen.secret_card(_, shown) {
-    shown == seat and (not has_two_people(game.players) or wait_for_name returned _)
-  }
-
+  claim before screen.secret_card(_, shown) { shown == seat }
   claim before screen.secret_card(_, _) {
     not has_two_people(game.players)
-      or (last io.Reader.read_line returned some(line)
+      or (wait_for_name(holder: game.players[seat]) returned _
+        and last io.Reader.read_line returned some(line)
         and seating.is_name_of(game.players[seat], line))
   }
 
@@ -143,8 +144,40 @@ fn wait_for_name(edit input: io.Reader, holder: Player) {
     last io.Reader.read_line returned some(line) and seating.is_name_of(holder, line)
   }
 
+  // The holder is asked before each line is read.
+  claim before io.Reader.read_line(_, _) {
+    last Console.print(question) returned _
+      and question
+        == if io.Reader.read_line called {
+          screen.name_reminder(holder)
+        } else {
+          screen.name_prompt(holder)
+        }
+  }
+
+  // The name is never refused, however many wrong answers came first.
+  claim every io.Reader.read_line(_, _) returned answer {
+    if answer is some(line) and seating.is_name_of(holder, line) { succeeds }
+  }
+
+  claim before io.Reader.read_line(_, _) {
+    every io.Reader.read_line(_, _) returned answer {
+      answer is some(line) and not seating.is_name_of(holder, line)
+    }
+  }
+
+  // No wrong answer but `quit` ends the game.
+  claim if fails Abandoned(_) {
+    last io.Reader.read_line returned answer
+      and (answer is none or answer is some(line) and is_quit(line))
+  }
+
   var line = ask(edit input, screen.name_prompt(holder))
   while not seating.is_name_of(holder, line) {
+    invariant every io.Reader.read_line(_, _) returned answer {
+      answer is some(typed) and (typed == line or not seating.is_name_of(holder, typed))
+    }
+
     if is_quit(line) { fail Abandoned {} }
     line = ask(edit input, screen.name_reminder(holder))
   }

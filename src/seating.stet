@@ -32,6 +32,9 @@ pub fn arrange(names: [Text], gossip_count: GossipCount?, wits: Wits) -> List<Pl
     }
   }
 
+  // A rival's name never passes for mine.
+  claim if succeeds { result.all_distinct(player => name_key(player.name)) }
+
   gossips = gossip_names[..gossip_count else max(2 - names.size, 0)]
   players = names.map(name => Player { name: unicode.trim(name), mind: :human })
     + gossips.map(name => Player { name, mind: :gossip(wits) })

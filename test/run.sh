@@ -25,6 +25,14 @@ expect_count 1 'the talk of the village\|share the win'
 expect_count 2 'neither a door nor a command'
 expect_count 1 'Goodbye'
 
+# At the prompt for a name they're just wrong answers, and so are a great many Enters.
+{
+  head -c 5000000 /dev/zero | tr '\0' A; printf '\nAnn\377\n'
+  head -c 100000 /dev/zero | tr '\0' '\n'; echo Ann
+} | "$PROGRAM" Ann Bob > out
+expect_count 100002 '^Type Ann to see the card'
+expect_count 1 ' holds card '
+
 # Input that can't be read, such as a folder, is an error and not a goodbye.
 status=0
 "$PROGRAM" < . > out 2>&1 || status=$?
