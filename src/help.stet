@@ -17,6 +17,7 @@ pub fn rules() -> Text {
     a word-for-word match is worth 7. The baker's cousin doesn't match the baker.
     Each player holds a different card from the notice board, and every card can
     come true by some route. Gossips guess your card from your knocks, so bluff.
+    A gossip never names its own card when it guesses aloud, so take that as a clue.
 
     Deeds, from cold to warm: {Deed.all.map(deed => deed.name).join(", ")}.
       A step past either end changes nothing.
@@ -34,5 +35,6 @@ pub fn rules() -> Text {
       card          show your secret card
       board         show the cards on the notice board
       quit          leave the game
+    On a shared screen everyone sees your try, so it may give your card away.
     """
 }

@@ -11,3 +11,8 @@ test "help describes the village that the habits are proved for" {
     A number above a dozen becomes "countless", and stays so.
     """)
 }
+
+test "help tells of the clue in a gossip's guesses, and warns that a `try` is seen" {
+  expect rules().contains("A gossip never names its own card when it guesses aloud")
+  expect rules().contains("On a shared screen everyone sees your try")
+}
