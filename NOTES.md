@@ -1,19 +1,7 @@
 # Notes
 
 ## Open questions about the spec
-- **Does every neighbor hear the rumor?** The spec doesn't say when it stops. Here it stops at the
-  sixth of nine doors, so that the last player still has a choice.
-- **How many can play?** Two or three, since they share the six knocks evenly.
-- **What does a gossip guess among?** Six cards are pinned up for all to see, and each player
-  secretly holds one. So people can guess at a gossip's aim just as it guesses at theirs.
-- **Is a card reachable against any rivals?** No. Some route reaches it from the opening sentence,
-  and the other players may well spoil that route.
-- **Should a gossip guess aloud before the last door?** It does, and it never names its own card, so
-  each card that it names is one that it can't hold. It could wait for the last door, or bluff.
-- **Is scrolling enough to hide a card on a shared screen?** Anyone can scroll back, and a `try`
-  stays in view. The game could clear the terminal, though that isn't printing whole lines.
-- **Should `--rounds` have to be a multiple of the players?** Any number is accepted, so one player
-  may get the last knock, which is the strongest, once more than another.
+None.
 
 ## Rules that must always hold
 1. A neighbor always changes the same sentence in the same way, as their habit says.
@@ -31,19 +19,26 @@
     player's knock.
 
 ## Other rules
+- Two or three play, and the rumor stops at the sixth of nine doors.
+- The six cards are public, and each player secretly holds one.
+- A card is reachable from the opening sentence, and rivals may spoil its route.
 - Each round has a new street, drawn from fourteen neighbors: three who change the people, and two
   each for the deed, the place and the number.
 - The first knock moves on by a seat each round. By default there are two rounds for each player,
-  so everyone has the last knock as often. People sit before gossips.
+  so everyone has the last knock as often, but any number of rounds is accepted. People sit before
+  gossips.
 - Players with the same highest total share the win.
 - A sharp gossip knocks for its lead over its rivals, so it may give up a point to cost them more.
   It says aloud the deal that it thinks likeliest, so it never suspects a rival of holding its own
-  card, or two rivals of holding the same one.
+  card, or two rivals of holding the same one. That's a fair clue to its own card, and `help` says
+  so.
 - When people share a screen, each is asked for their name at the start of a round, and for `card`.
   The whole line is compared as two players' names are. Any other line gets a one-line reminder,
   except `quit`, which leaves unless it's that person's name.
 - On a shared screen, Enter scrolls a card away by blank lines, and doors and `try` show no points.
   A line answers only one prompt.
+- The game keeps to whole lines, and doesn't clear the terminal. So it doesn't stop anyone from
+  scrolling back to a card or typing another person's name. Everyone sees a `try`, as `help` warns.
 - The seed gives away every card, so it's printed last, when the game is over or abandoned. It isn't
   printed after Ctrl-C, or if the players gave it themselves.
 - Names can't be blank or have control characters, and must differ by more than case. Invisible

@@ -35,6 +35,13 @@ On your turn, type a door's number or a neighbor's name. `try 4 1 7` shows what 
 without knocking. There are also `look`, `card`, `board`, `help` and `quit`. A game ends by printing
 the `--seed` that deals it again, unless you gave one.
 
+`--rounds` takes any number from 1, but only a multiple of the number of players gives everyone the
+last knock equally often.
+
+When two or three people share the screen, type your name to see your card, and press Enter to
+scroll it away. That stops accidents, but not cheats: anyone can scroll back to a card or type
+another person's name. Everyone sees a `try`, too.
+
 ## How sure it is
 
 Proved, of the rules:
@@ -62,8 +69,13 @@ Proved, of the secret cards:
 - The doors and `try` are shown only on a person's turn, and read the same whatever cards the others
   hold. That the card and the points in them are printed rightly is only tested.
 - The screen counts as shared just when two or more people play. Then the doors and `try` read the
-  same whatever cards anyone holds, and until the last door a card is shown only after a prompt has
-  been answered. That the prompt names its holder, and that it's then scrolled away, is only tested.
+  same whatever cards anyone holds.
+- On a shared screen, until the last door, a card is shown only when its holder has been prompted
+  and the latest line typed is their name. No two players' names compare as the same. Which
+  spellings count as a name, the prompt's words, and scrolling the card away are only tested.
+- A wrong answer to that prompt costs nothing: the name is still accepted, and it's still the same
+  player's knock. Only a line that's read as `quit`, or input that ends or can't be read, leaves the
+  game there.
 - `card` shows the sentence on the card of the player whose turn it is, and reads no other. Its
   letter is only tested. No gossip's card is shown before the last door.
 - A seed that the players didn't choose is drawn at random from at least 2^59. That main, which
