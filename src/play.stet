@@ -160,6 +160,7 @@ fn wait_for_name(edit input: io.Reader, holder: Player) {
     if answer is some(line) and seating.is_name_of(holder, line) { succeeds }
   }
 
+  // Nothing is read after the name, or after the end of the input.
   claim before io.Reader.read_line(_, _) {
     every io.Reader.read_line(_, _) returned answer {
       answer is some(line) and not seating.is_name_of(holder, line)
