@@ -6,7 +6,7 @@ None.
 ## Rules that must always hold
 1. A neighbor always changes the same sentence in the same way, as their habit says.
 2. No neighbor hears the rumor twice, and a knock that's refused costs me nothing.
-3. My card can come true: some route ends in exactly its sentence.
+3. My card can come true: some route from the opening sentence ends in exactly its sentence.
 4. My score depends only on which parts of the final sentence match my card.
 5. The gossips don't cheat: nothing that they do or say comes from seeing my card, and they knock by
    the same rules.
@@ -17,11 +17,25 @@ None.
    typed at the prompt that asks me for it.
 10. A wrong answer to that prompt costs me nothing: I can still see my card, and it's still the same
     player's knock.
+11. `hopes` is exact: each route scores just what it says, and no route scores more.
+12. A swap gives nothing away. It goes the same whatever cards my rivals hold, and no gossip learns
+    of it. On a shared screen, until the last door, nothing that's left in view shows whether I
+    swapped, or for what.
+13. I swap once a round at most, never on my last knock, and it changes nobody else's card.
 
 ## Other rules
 - Two or three play, and the rumor stops at the sixth of nine doors.
-- The six cards are public, and each player secretly holds one.
+- The six cards are public, and each player is secretly dealt a different one.
 - A card is reachable from the opening sentence, and rivals may spoil its route.
+- Among equally good routes, `hopes` gives the one with the lowest first door, then the lowest
+  second, and so on. It's the same for everyone, and needs no name.
+- `swap` shows my card and the `hopes` list, and asks for a letter. An empty line or my own letter
+  keeps my card, and I may still swap later. `quit` leaves, and any other line repeats the question.
+  Case and spaces are ignored there just as in a command.
+- On my last knock, `swap` only says that it's too late, whether or not I've swapped. Before that,
+  it shows my card first, and only then says if I've swapped already.
+- The round's end reports a card that I swapped for as if I'd been dealt it, and names the old one.
+- When I'm the only person, the doors tell me if my card can't come true and I may still swap.
 - Each round has a new street, drawn from fourteen neighbors: three who change the people, and two
   each for the deed, the place and the number.
 - The first knock moves on by a seat each round. By default there are two rounds for each player,
@@ -30,13 +44,13 @@ None.
 - Players with the same highest total share the win.
 - A sharp gossip knocks for its lead over its rivals, so it may give up a point to cost them more.
   It says aloud the deal that it thinks likeliest, so it never suspects a rival of holding its own
-  card, or two rivals of holding the same one. That's a fair clue to its own card, and `help` says
-  so.
-- When people share a screen, each is asked for their name at the start of a round, and for `card`.
-  The whole line is compared as two players' names are. Any other line gets a one-line reminder,
-  except `quit`, which leaves unless it's that person's name.
-- On a shared screen, Enter scrolls a card away by blank lines, and doors and `try` show no points.
-  A line answers only one prompt.
+  card, or two rivals of holding the same one, even though a swap can make that so. That's a fair
+  clue to its own card, and `help` says so.
+- When people share a screen, each is asked for their name at the start of a round, and for `card`
+  and `swap`. The whole line is compared as two players' names are. Any other line gets a one-line
+  reminder, except `quit`, which leaves unless it's that person's name.
+- On a shared screen, Enter scrolls a card or a swap away by blank lines, and doors and `try` show
+  no points. A line answers only one prompt.
 - The game keeps to whole lines, and doesn't clear the terminal. So it doesn't stop anyone from
   scrolling back to a card or typing another person's name. Everyone sees a `try`, as `help` warns.
 - The seed gives away every card, so it's printed last, when the game is over or abandoned. It isn't
