@@ -10,6 +10,7 @@ pub table Part | title: Str {
 }
 
 pub const word_for_word_bonus = 2
+pub const most_points = Part.all.size + word_for_word_bonus
 
 pub fn Part.matches(self, card: Rumor, rumor: Rumor) -> Bool {
   match self {
@@ -35,7 +36,7 @@ pub fn points(card: Rumor, rumor: Rumor) -> Int {
       + 2 * one_if(card == rumor)
   claim 0 <= result <= 7
 
-  if card == rumor { return Part.all.size + word_for_word_bonus }
+  if card == rumor { return most_points }
   Part.all.count(part => part.matches(card, rumor))
 }
 
