@@ -1,7 +1,15 @@
 // Reads what a player types on their turn.
 import ./neighbors { Neighbor }
 
-pub type Command = knock(Neighbor) | imagine(List<Neighbor>) | look | card | board | help | quit
+pub type Command =
+  | knock(Neighbor)
+  | imagine(List<Neighbor>)
+  | hopes
+  | look
+  | card
+  | board
+  | help
+  | quit
 
 // A door is named by its neighbor, or by its number on the street, from 1.
 fn parse_door(word: Str, street: [Neighbor]) -> Neighbor? {
@@ -15,6 +23,7 @@ pub fn parse(line: Str, street: [Neighbor]) -> Command? {
   words = lowered.words().list()
   match words {
     [] | ["look"] => :look
+    ["hopes"] => :hopes
     ["card"] => :card
     ["board"] => :board
     ["help"] | ["?"] => :help

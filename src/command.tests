@@ -6,6 +6,8 @@ expect parse("GUS", street) == :knock(:gus)
 expect parse("Quit", street) == :quit
 expect parse("try 3 sid", street) == :imagine([:dot, :sid])
 expect parse("card", street) == :card
+expect parse(" Hopes ", street) == :hopes
+expect parse("hopes a", street) is none
 expect parse("", street) == :look
 
 test "a line that names no door is no command" {

@@ -31,6 +31,7 @@ pub fn rules() -> Text {
     On your turn, type:
       4, or Sid     knock at that door
       try 4 1 7     see what those doors would do in that order, without knocking
+      hopes         show the most that each card can still score, and by which doors
       look          show the rumor and the open doors
       card          show your secret card
       board         show the cards on the notice board

@@ -16,3 +16,7 @@ test "help tells of the clue in a gossip's guesses, and warns that a `try` is se
   expect rules().contains("A gossip never names its own card when it guesses aloud")
   expect rules().contains("On a shared screen everyone sees your try")
 }
+
+test "help explains `hopes`" {
+  expect rules().contains("hopes         show the most that each card can still score")
+}

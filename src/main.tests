@@ -165,7 +165,7 @@ test "a person who plays alone sees their card at once" with scenarios {
   expect run_game("--seed 3", input: "card\n").stdout.contains("quit)\nNewcomer holds card D:\n")
 
   printed = run_game("Ann --seed 3", input: "card\nquit\n").stdout
-  prompt = "Ann, which door? (a number, try, card, board, help or quit)\n"
+  prompt = "Ann, which door? (a number, try, hopes, card, board, help or quit)\n"
   expect printed.starts_with("{greeting}\n=== Round 1 of 4 ===\n")
   expect printed.ends_with("{prompt}Ann {card_d}{prompt}{goodbye}")
 }
@@ -342,7 +342,9 @@ test "`card` asks for the name too, and a door that's typed there is no knock" w
   )
   expect printed.contains("help or quit)\n{asking("Ann", 2)}Ann {card_d}{hidden}Rumor:  ")
   expect printed.count(" tells ") == 1 and printed.contains("\nAnn tells Cuthbert, ")
-  expect printed.ends_with("Bob, which door? (a number, try, card, board, help or quit)\n{goodbye}")
+  expect printed.ends_with(
+    "Bob, which door? (a number, try, hopes, card, board, help or quit)\n{goodbye}"
+  )
 }
 
 test "a name that's typed to hide a card doesn't show the next one" with scenarios {
@@ -430,4 +432,74 @@ test "wrong answers at every prompt for a name change nothing but the reminders"
     .replace(asking("Ann"), asking("Ann", guesses.size + 4))
     .replace(asking("Bob"), asking("Bob", guesses.size + 4))
   expect clumsy == reminded
+}
+
+// What's printed after each line that's typed at a turn's prompt, up to the next such prompt.
+fn replies(arguments: Str, input: Str) -> List<Text> {
+  outcome = run_game(arguments, input: input)
+  expect outcome.exit_code == 0 and outcome.stderr == ""
+
+  var found = List<Text>()
+  for line in outcome.stdout.lines() {
+    if line.ends_with(", which door? (a number, try, hopes, card, board, help or quit)") {
+      found.push("")
+    } else if not found.is_empty() {
+      found[found.size - 1] += "{line}\n"
+    }
+  }
+
+  found
+}
+
+const first_board: List<Text> = [
+  "  A  The baker hugged the goat at the manor five times.",
+  "  B  The baker's cousin kissed the miller at the mill twice.",
+  "  C  The miller's cousin bit the goat in the church six times.",
+  "  D  The goat's cousin hugged the miller in the barn six times.",
+  "  E  The baker hugged the miller's cousin in the church twice.",
+  "  F  The baker bit the miller at the forge three times.",
+]
+
+// The `hopes` list in seed 3's first round, with each card's second line.
+fn listing(bests: [Str]) -> Text {
+  "What each card can still score:\n"
+    + List.filled_by(6, card => "{first_board[card]}\n     At best {bests[card]}.\n").join("")
+}
+
+const hopes_at_start = listing([
+  "7 points, by 2 3 4 7 9 8",
+  "7 points, by 2 1 5 4 6 9",
+  "7 points, by 1 5 6 3 7 8",
+  "7 points, by 3 4 6 2 1 8",
+  "7 points, by 1 4 6 2 7 9",
+  "7 points, by 2 5 6 7 8 9",
+])
+
+const hopes_after_1_4 = listing([
+  "4 points, by 2 3 7 8",
+  "2 points, by 2 5 6 9",
+  "4 points, by 6 3 7 8",
+  "3 points, by 2 3 6 8",
+  "7 points, by 6 2 7 9",
+  "3 points, by 2 3 8 9",
+])
+
+test "`hopes` lists what each card can still score, and takes no knock" with scenarios {
+  said = replies("Ann --seed 3", "hopes\n1\nHOPES\n2\nhopes\nquit\n")
+  expect said[0] == hopes_at_start and said[1].starts_with("Ann tells Cuthbert, ")
+  expect said[2] == hopes_after_1_4 and said[3].starts_with("Ann tells Sid, ")
+  expect said[4] == listing([
+    "4 points, by 3 7",
+    "2 points, by 5 6",
+    "1 point, by 3 5",
+    "2 points, by 3 6",
+    "4 points, by 6 7",
+    "2 points, by 3 5",
+  ])
+  expect said[5..] == [goodbye]
+}
+
+test "`hopes` needs no name on a shared screen" with scenarios {
+  expect replies("Ann Bob --seed 3", "Ann\n\nBob\n\n1\n4\nhopes\n")[2..]
+    == [hopes_after_1_4, goodbye]
 }

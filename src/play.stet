@@ -95,6 +95,7 @@ fn human_turn(edit game: Game, edit input: io.Reader) {
       none => Console.print("That's neither a door nor a command. Type help to see them.")
       some(:look) => Console.print(screen.doors(game))
       some(:imagine(route)) => Console.print(screen.imagined(game, route))
+      some(:hopes) => Console.print(screen.hope_list(game.round))
       some(:card) => {
         show_card(game, game.round.seat_to_knock(), edit input)
         if game.is_screen_shared() { Console.print(screen.doors(game)) }

@@ -2,6 +2,7 @@
 import unicode
 import ./deal { CardIndex, route_length }
 import ./game { Game, Player, has_two_people, look_alike }
+import ./hopes
 import ./neighbors { Neighbor }
 import ./round { Refusal, Round }
 import ./rumor { Rumor }
@@ -16,9 +17,28 @@ fn indented_table(rows: [List<Text>]) -> Text {
 
 fn route_names(route: [Neighbor]) -> Text { route.map(neighbor => neighbor.title).join(", ") }
 
+fn door_numbers(route: [Neighbor], street: [Neighbor]) -> Text {
+  route.map(door => "{(street.find(door) else panic("a route keeps to its street")) + 1}").join(" ")
+}
+
+fn board_line(card: CardIndex, aim: Rumor) -> Text { "  {letter(card)}  {aim.sentence()}" }
+
 pub fn board(round: Round) -> Text {
   var text = "The cards on the notice board:"
-  for card, pinned in round.deal.cards { text += "\n  {letter(card)}  {pinned.aim.sentence()}" }
+  for card, pinned in round.deal.cards { text += "\n{board_line(card, pinned.aim)}" }
+  text
+}
+
+// A Round doesn't know who holds which card, so this is the same for everyone.
+pub fn hope_list(round: Round) -> Text {
+  var text = "What each card can still score:"
+  for card, pinned in round.deal.cards {
+    hope = hopes.best(round, pinned.aim)
+    doors_ahead = door_numbers(hope.route[round.route.size..], round.deal.street)
+    text += "\n{board_line(card, pinned.aim)}"
+    text += "\n     At best {hope.points.with_noun("point", "points")}, by {doors_ahead}."
+  }
+
   text
 }
 
@@ -108,7 +128,7 @@ pub fn doors(game: Game) -> Text {
 }
 
 pub fn prompt(game: Game) -> Text {
-  "{game.players[game.round.seat_to_knock()].name}, which door? (a number, try, card, board, help or quit)"
+  "{game.players[game.round.seat_to_knock()].name}, which door? (a number, try, hopes, card, board, help or quit)"
 }
 
 // What would happen if these were the next doors, whoever knocked at them.
