@@ -15,12 +15,14 @@ pub type Game {
   pub readonly round_number: Int,
   pub readonly round: Round,
   pub readonly totals: List<Int>,
-  hands: List<CardIndex>,  // each seat's secret card
+  dealt: List<CardIndex>,  // the card that each seat began the round with
+  hands: List<CardIndex>,  // each seat's secret card, which differs from that after a swap
   rng: Rng,
 }
   claim @players.size == @round.player_count
   claim @hands.size == @players.size and @totals.size == @players.size
-  claim @hands.all_distinct(card => card)
+  claim @dealt.size == @players.size and @dealt.all_distinct(card => card)
+  claim every seat, player in @players { player.mind is :human or @hands[seat] == @dealt[seat] }
   claim 1 <= @round_number <= @round_count
   claim @round.first_seat == (@round_number - 1) % @round.player_count
 
@@ -29,12 +31,13 @@ pub fn Game.new(take players: List<Player>, round_count: Int, seed: Int) -> Game
   claim result.totals.all(total => total == 0)
   claim result.players == old players and result.round_count == round_count
   claim result.round_number == 1 and result.round.route.is_empty()
+  claim result.hands == result.dealt
 
   var rng = random.new(seed)
   round = Round.new(Deal.new(edit rng), players.size, first_seat: 0)
   hands = draw_hands(edit rng, players.size)
   totals = List.filled(players.size, 0)
-  Game { players, round_count, round_number: 1, round, hands, totals, rng }
+  Game { players, round_count, round_number: 1, round, dealt: hands, hands, totals, rng }
 }
 
 fn draw_hands(edit rng: Rng, player_count: Size) -> List<CardIndex> {
@@ -62,8 +65,12 @@ pub spec fn has_two_people(players: [Player]) -> Bool {
 
 pub spec fn Game.is_human_turn(self) -> Bool { @players[@round.seat_to_knock()].mind is :human }
 
-// The only way for other modules to learn a secret card. main.stet lists who may.
+// These two are how other modules learn a seat's secrets. main.stet lists who may.
 pub fn Game.hand_of(self, seat: Size) -> CardIndex { @hands[seat] }
+
+pub fn Game.swapped_from(self, seat: Size) -> CardIndex? {
+  if @hands[seat] == @dealt[seat] { none } else { @dealt[seat] }
+}
 
 pub fn Game.card_of(self, seat: Size) -> read Card {
   claim result == @round.deal.cards[@hands[seat]]
@@ -79,7 +86,7 @@ pub fn Game.knock(edit self, neighbor: Neighbor) {
   claim if fails { identical(self, old self) }
   claim succeeds == (not (old @round).is_over() and (old @round).open_doors().has(neighbor))
   claim if succeeds { @round.route == old @round.route + [neighbor] }
-  claim @hands == old @hands and identical(@round.deal, old @round.deal)
+  claim @hands == old @hands and @dealt == old @dealt and identical(@round.deal, old @round.deal)
   claim @players == old @players
     and @round_number == old @round_number
     and @round_count == old @round_count
@@ -96,14 +103,32 @@ pub fn Game.knock(edit self, neighbor: Neighbor) {
   }
 }
 
+// Whether the player whose turn it is may take another card.
+pub fn Game.may_swap(self) -> Bool {
+  seat = @round.seat_to_knock()
+  @players[seat].mind is :human
+    and not @round.is_players_last_knock()
+    and @swapped_from(seat) is none
+}
+
+// Gives that card to the player whose turn it is, even if a rival holds it too. Returns false if
+// it's the one that they have, which doesn't use up their swap.
+pub fn Game.swap(edit self, card: CardIndex) -> Bool {
+  proved require @may_swap()
+
+  seat = @round.seat_to_knock()
+  replace(edit @hands[seat], card) != card
+}
+
 // Where a gossip would knock, if it had the current turn.
 pub fn Game.gossip_door(self, wits: Wits) -> Neighbor {
   gossip.choose_door(@round, @hands[@round.seat_to_knock()], wits)
 }
 
-// Two games that differ only in who holds which card, and in what later rounds will deal.
+// Two games that differ only in who holds which card, in who has swapped, and in what later rounds
+// will deal.
 pub spec fn look_alike(a: Game, b: Game) -> Bool {
-  identical(a, Game { ..b, hands: a.hands, rng: a.rng })
+  identical(a, Game { ..b, dealt: a.dealt, hands: a.hands, rng: a.rng })
 }
 
 // Give the rivals other cards, or change what later rounds will deal, and a gossip does the same.
@@ -121,10 +146,12 @@ pub fn Game.start_next_round(edit self) {
   require @round.is_over(), not @is_over()
   claim @totals == old @totals and @players == old @players and @round_count == old @round_count
   claim @round_number == old @round_number + 1 and @round.route.is_empty()
+  claim @hands == @dealt
 
   first_seat = @round.seat_at(1)
   @round = Round.new(Deal.new(edit @rng), @round.player_count, first_seat)
-  @hands = draw_hands(edit @rng, @players.size)
+  @dealt = draw_hands(edit @rng, @players.size)
+  @hands = @dealt
   @round_number += 1
 }
 

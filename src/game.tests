@@ -64,3 +64,49 @@ test "in any seat, a gossip plays for its own card" (seed: Int, player_count: Pl
     game.start_next_round()
   }
 }
+
+test "two players who hold one card both score it in full" (seed: Int, player_count: PlayerCount) {
+  var game = new_game(player_count, 1, seed)
+  (mine, theirs) = (game.hand_of(0), game.hand_of(1))
+  expect game.swap(theirs)
+  expect game.swapped_from(0) == mine and game.swapped_from(1) is none
+
+  route = game.card_of(1).route
+  for door in route { game.knock(door) }
+  expect game.totals[..2] == [7, 7]
+}
+
+test "taking my own card is no swap, and I may swap once in each round" (seed: Int) {
+  var game = new_game(2, 3, seed)
+  loop {
+    seat = game.round.seat_to_knock()
+    expect not game.swap(game.hand_of(seat)) and game.may_swap()
+    expect game.swap((game.hand_of(seat) + 1) % 6) and not game.may_swap()
+
+    for knock in 0..6 {
+      expect game.may_swap() == (knock is 1 | 3)
+      game.knock(game.round.deal.street[knock])
+    }
+
+    if game.is_over() { break }
+    game.start_next_round()
+  }
+}
+
+test "a swap doesn't change what the next round deals" (seed: Int, card: CardIndex) {
+  var swapped = new_game(2, 2, seed), kept = new_game(2, 2, seed)
+  _ = swapped.swap(card)
+  for door in copy kept.round.deal.street[..6] {
+    swapped.knock(door)
+    kept.knock(door)
+  }
+
+  swapped.start_next_round()
+  kept.start_next_round()
+  expect swapped.round == kept.round and swapped.hands == kept.hands
+}
+
+test "a gossip may never swap" {
+  players = ["a", "b"].map(name => Player { name, mind: :gossip(:sharp) })
+  expect not Game.new(players, 1, 0).may_swap()
+}

@@ -46,6 +46,13 @@ pub fn Round.seat_to_knock(self) -> Size {
   @seat_at(@route.size)
 }
 
+// Whether the player who is to knock has no later turn in this round.
+pub fn Round.is_players_last_knock(self) -> Bool {
+  claim result == every later in @route.size + 1..6 { @seat_at(later) != @seat_to_knock() }
+
+  @route.size + @player_count >= route_length
+}
+
 pub proof fn knocks_are_shared_evenly(round: Round, seat: Size) {
   require seat < round.player_count
 

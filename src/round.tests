@@ -33,3 +33,12 @@ test "turns go round the table from the first seat" {
   round = fresh(1, player_count: 3, first_seat: 2)
   expect List.filled_by(6, knock => round.seat_at(knock)) == [2, 0, 1, 2, 0, 1]
 }
+
+test "a player's last knock is one of the last two, or at a table of three, of the last three" {
+  (player_count, first_of_them) = each((2, 4), (3, 3))
+  var round = fresh(1, player_count, first_seat: each(0, 1))
+  for knock in 0..6 {
+    expect round.is_players_last_knock() == (knock >= first_of_them)
+    round.knock(round.deal.street[knock])
+  }
+}
