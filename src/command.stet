@@ -1,10 +1,12 @@
 // Reads what a player types on their turn.
+import ./deal { CardIndex }
 import ./neighbors { Neighbor }
 
 pub type Command =
   | knock(Neighbor)
   | imagine(List<Neighbor>)
   | hopes
+  | swap
   | look
   | card
   | board
@@ -24,6 +26,7 @@ pub fn parse(line: Str, street: [Neighbor]) -> Command? {
   match words {
     [] | ["look"] => :look
     ["hopes"] => :hopes
+    ["swap"] => :swap
     ["card"] => :card
     ["board"] => :board
     ["help"] | ["?"] => :help
@@ -34,6 +37,19 @@ pub fn parse(line: Str, street: [Neighbor]) -> Command? {
       :imagine(route)
     }
     [door] => :knock(try parse_door(door, street))
+    else => none
+  }
+}
+
+pub type SwapAnswer = card(CardIndex) | keep | quit
+
+// Returns none if the line doesn't answer the question that `swap` asks.
+pub fn parse_swap_answer(line: Str) -> SwapAnswer? {
+  lowered = line.lower_ascii()
+  match lowered.words().list() {
+    [] => :keep
+    ["quit"] => :quit
+    [letter] if letter.size == 1 => :card(try CardIndex.of(Int(letter[0]) - 'a'))
     else => none
   }
 }

@@ -8,6 +8,8 @@ expect parse("try 3 sid", street) == :imagine([:dot, :sid])
 expect parse("card", street) == :card
 expect parse(" Hopes ", street) == :hopes
 expect parse("hopes a", street) is none
+expect parse("SWAP", street) == :swap
+expect parse("swap c", street) is none
 expect parse("", street) == :look
 
 test "a line that names no door is no command" {
@@ -20,4 +22,17 @@ test "a line that names no door is no command" {
 test "every neighbor can be named as the screen shows them" {
   neighbor = each(Neighbor.all)
   expect parse(neighbor.title, street) == :knock(neighbor)
+}
+
+test parse_swap_answer {
+  "a"      => :card(0)
+  " F\t"   => :card(5)
+  ""       => :keep
+  "  "     => :keep
+  " Quit " => :quit
+}
+
+test "nothing else answers the question that `swap` asks" {
+  expect parse_swap_answer(each("g", "`", "@", "ab", "a b", "a.", "1", "é", "card", "quit a"))
+    is none
 }

@@ -15,9 +15,11 @@ pub fn rules() -> Text {
     A rumor has five parts: culprit, deed, victim, place and number. When the sixth
     neighbor has retold it, each part that matches your card is worth 1 point, and
     a word-for-word match is worth 7. The baker's cousin doesn't match the baker.
-    Each player holds a different card from the notice board, and every card can
-    come true by some route. Gossips guess your card from your knocks, so bluff.
+    Each player is dealt a different card from the notice board, and at first every
+    card can come true. Gossips guess your card from your knocks, so bluff.
     A gossip never names its own card when it guesses aloud, so take that as a clue.
+    Only people swap cards, and gossips aren't told. You may take a card that a rival
+    holds, so two players may end up with one card. Then both score it in full.
 
     Deeds, from cold to warm: {Deed.all.map(deed => deed.name).join(", ")}.
       A step past either end changes nothing.
@@ -32,6 +34,7 @@ pub fn rules() -> Text {
       4, or Sid     knock at that door
       try 4 1 7     see what those doors would do in that order, without knocking
       hopes         show the most that each card can still score, and by which doors
+      swap          secretly take another card: once a round, not on your last knock
       look          show the rumor and the open doors
       card          show your secret card
       board         show the cards on the notice board

@@ -17,6 +17,9 @@ test "help tells of the clue in a gossip's guesses, and warns that a `try` is se
   expect rules().contains("On a shared screen everyone sees your try")
 }
 
-test "help explains `hopes`" {
+test "help explains `hopes` and `swap`" {
+  expect rules().contains("swap          secretly take another card")
+  expect rules().contains("Only people swap")
+  expect rules().contains("two players may end up with one card")
   expect rules().contains("hopes         show the most that each card can still score")
 }

@@ -165,7 +165,7 @@ test "a person who plays alone sees their card at once" with scenarios {
   expect run_game("--seed 3", input: "card\n").stdout.contains("quit)\nNewcomer holds card D:\n")
 
   printed = run_game("Ann --seed 3", input: "card\nquit\n").stdout
-  prompt = "Ann, which door? (a number, try, hopes, card, board, help or quit)\n"
+  prompt = "Ann, which door? (a number, try, hopes, swap, card, board, help or quit)\n"
   expect printed.starts_with("{greeting}\n=== Round 1 of 4 ===\n")
   expect printed.ends_with("{prompt}Ann {card_d}{prompt}{goodbye}")
 }
@@ -343,7 +343,7 @@ test "`card` asks for the name too, and a door that's typed there is no knock" w
   expect printed.contains("help or quit)\n{asking("Ann", 2)}Ann {card_d}{hidden}Rumor:  ")
   expect printed.count(" tells ") == 1 and printed.contains("\nAnn tells Cuthbert, ")
   expect printed.ends_with(
-    "Bob, which door? (a number, try, hopes, card, board, help or quit)\n{goodbye}"
+    "Bob, which door? (a number, try, hopes, swap, card, board, help or quit)\n{goodbye}"
   )
 }
 
@@ -441,7 +441,7 @@ fn replies(arguments: Str, input: Str) -> List<Text> {
 
   var found = List<Text>()
   for line in outcome.stdout.lines() {
-    if line.ends_with(", which door? (a number, try, hopes, card, board, help or quit)") {
+    if line.ends_with(", which door? (a number, try, hopes, swap, card, board, help or quit)") {
       found.push("")
     } else if not found.is_empty() {
       found[found.size - 1] += "{line}\n"
@@ -485,7 +485,7 @@ const hopes_after_1_4 = listing([
 ])
 
 test "`hopes` lists what each card can still score, and takes no knock" with scenarios {
-  said = replies("Ann --seed 3", "hopes\n1\nHOPES\n2\nhopes\nquit\n")
+  said = replies("Ann --seed 3", "hopes\n1\nHOPES\n2\nhopes\nswap\nquit\n")
   expect said[0] == hopes_at_start and said[1].starts_with("Ann tells Cuthbert, ")
   expect said[2] == hopes_after_1_4 and said[3].starts_with("Ann tells Sid, ")
   expect said[4] == listing([
@@ -496,10 +496,125 @@ test "`hopes` lists what each card can still score, and takes no knock" with sce
     "4 points, by 6 7",
     "2 points, by 3 5",
   ])
-  expect said[5..] == [goodbye]
+  expect said[5..] == [too_late, goodbye]
 }
 
 test "`hopes` needs no name on a shared screen" with scenarios {
   expect replies("Ann Bob --seed 3", "Ann\n\nBob\n\n1\n4\nhopes\n")[2..]
     == [hopes_after_1_4, goodbye]
+}
+
+const card_a = "holds card A:\n  The baker hugged the goat at the manor five times.\n"
+const card_b = "holds card B:\n  The baker's cousin kissed the miller at the mill twice.\n"
+const question = "Type a letter to swap, or press Enter to keep your card.\n"
+const swapped = "{question}You've swapped.\n"
+const kept = "{question}You keep your card.\n"
+const once_only = "You've swapped once this round already.\n"
+const too_late = "It's too late to swap on your last knock.\n"
+
+test "after a swap the new card is mine, for the doors, `try`, `card` and the score"
+    with scenarios {
+  said = replies("Ann --rounds 1 --seed 3", "1\nswap\ne\ntry 6 2 7 9\ncard\nswap\n6\nswap\n7\n")
+  doors = """
+    Rumor:  The miller's cousin hugged the baker at the forge three times.
+    Card E: The baker hugged the miller's cousin in the church twice.
+      #  Door   Habit                           Pts  Would say
+      2  Sid    swaps the two people            3    the baker / the miller's cousin
+      3  Gus    makes the goat the victim       1    the goat
+      5  Colin  cools the deed by a step        0    greeted
+      6  Vera   moves it to the victim's home   1    in the bakery
+      7  Nell   moves it to the next place      1    at the manor
+      8  Thea   adds three to the number        1    six times
+      9  Hal    halves the number, rounding up  2    twice
+
+    """
+  expect said[1] == "Ann {card_d}{hopes_after_1_4}{swapped}{doors}"
+  expect said[2].ends_with("That would be worth 7 points to you.\n")
+  expect said[3] == "Ann {card_e}"
+  expect said[4] == "Ann {card_e}{once_only}{doors}"
+  expect said[6] == too_late
+  expect said[7].ends_with("""
+    Ann {card_e}  Swapped from card D.
+      Word for word! 7 points.
+    Mrs. Prattle {card_e}  Word for word! 7 points.
+
+    Scores: Ann 7, Mrs. Prattle 7
+    Ann and Mrs. Prattle share the win.
+
+    """)
+}
+
+test "Enter or my own letter keeps my card and my swap, and other answers repeat the question"
+    with scenarios {
+  input = "swap c\nhopes a\n1\nswap\n\nswap\nd\nswap\nG\nAB\n3\ncard\n b \nlook\nswap\nquit\n"
+  said = replies("Ann --seed 3", input)
+  expect said[0] == "That's neither a door nor a command. Type help to see them.\n"
+  expect said[1] == said[0]
+
+  (_, some(doors_with_d)) = said[2].cut_text("Knock 3 of 6: Ann ---\n") else panic("Ann knocks")
+  expect said[3] == "Ann {card_d}{hopes_after_1_4}{kept}{doors_with_d}" and said[4] == said[3]
+
+  doors_with_b = said[6]
+  expect doors_with_b.contains(
+    "\nCard B: The baker's cousin kissed the miller at the mill twice.\n"
+  )
+  expect said[5] == "Ann {card_d}{hopes_after_1_4}{question.repeat(4)}{swapped}{doors_with_b}"
+  expect said[7..] == ["Ann {card_b}{once_only}{doors_with_b}", goodbye]
+}
+
+test "at a table of three, only my first knock is early enough to swap" with scenarios {
+  said = replies("Ann --gossips 2 --rounds 1 --seed 3", "swap\nA\n2\nswap\nhopes\n3\n")
+  expect said[0].starts_with("Ann {card_d}{hopes_at_start}{swapped}Rumor:  ")
+  expect said[2] == too_late
+  expect said[3] == listing([
+    "7 points, by 3 9 8",
+    "4 points, by 1 6 9",
+    "2 points, by 1 3 8",
+    "3 points, by 1 6 8",
+    "3 points, by 3 6 9",
+    "3 points, by 5 8 9",
+  ])
+  expect said[4].contains("Ann {card_a}  Swapped from card D.\n  Word for word! 7 points.\n")
+  expect said[4].contains("Old Tattle {card_a}  Word for word! 7 points.\n")
+  expect said[4].contains("Scores: Ann 7, Mrs. Prattle 2, Old Tattle 7\n")
+}
+
+test "on a shared screen, a swap begins with my name and is scrolled away" with scenarios {
+  input = "Ann\n\nBob\n\n1\n4\nhopes\nswap\nBob\nE\nAnn\nE\n\n6\n2\n7\n9\n"
+  said = replies("Ann Bob --rounds 1 --seed 3", input)
+  (_, some(doors)) = said[1].cut_text("Knock 3 of 6: Ann ---\n") else panic("Ann knocks")
+  expect said[3] == "{asking("Ann", 2)}Ann {card_d}{hopes_after_1_4}{swapped}{hidden}{doors}"
+  expect said[7].contains("Ann {card_e}  Swapped from card D.\n  Word for word! 7 points.\n")
+  expect said[7].ends_with("Scores: Ann 7, Bob 7\nAnn and Bob share the win.\n")
+}
+
+test "a second swap is refused in private, and the next round brings another" with scenarios {
+  input = "Ann\n\nBob\n\n2\n1\n5\nswap\nBob\nB\n\nswap\nBob\n\n4\nswap\n6\n9\n"
+    + "\nAnn\n\nBob\n\nswap\nBob\na\n\ncard\nBob\n\n1\nswap\nAnn\n"
+  said = replies("Ann Bob --rounds 2 --seed 3", input)
+  expect said[3].contains("{swapped}{hidden}Rumor:  ")
+  expect said[4].starts_with("{asking("Bob")}Bob {card_b}{once_only}{hidden}Rumor:  ")
+  expect said[6] == too_late
+  expect said[8].contains("Ann {card_d}  1 point. Matches: victim.\n")
+  expect said[8].contains("Bob {card_b}  Swapped from card E.\n  Word for word! 7 points.\n")
+
+  expect said[9].starts_with("{asking("Bob")}Bob holds card F:\n")
+  expect said[9].contains("{swapped}{hidden}Rumor:  ")
+  expect said[10].starts_with("{asking("Bob")}Bob holds card A:\n")
+  expect said[12].ends_with("At best 4 points, by 3 4 5 6 9.\n{question}{goodbye}")
+}
+
+test "keeping my card is scrolled away too, and `quit` at the question leaves" with scenarios {
+  input = "Ann\n\nBob\n\nswap\nAnn\n\n\n1\nswap\nBob\nquit\nA\n"
+  said = replies("Ann Bob --gossips 1 --seed 3", input)
+  expect said[0].starts_with("{asking("Ann")}Ann {card_d}{hopes_at_start}{kept}{hidden}Rumor:  ")
+  hopes = listing([
+    "4 points, by 2 3 4 7 8",
+    "3 points, by 2 5 4 6 9",
+    "7 points, by 5 6 3 7 8",
+    "3 points, by 2 3 4 6 8",
+    "7 points, by 4 6 2 7 9",
+    "4 points, by 2 3 5 8 9",
+  ])
+  expect said[2..] == ["{asking("Bob")}Bob {card_e}{hopes}{question}{goodbye}"]
 }

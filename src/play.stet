@@ -1,6 +1,7 @@
 // Runs a game at the terminal, a whole line at a time.
 import io
 import ./command
+import ./deal { CardIndex }
 import ./game { Game, Player, has_two_people }
 import ./gossip { Wits }
 import ./help
@@ -47,7 +48,7 @@ fn play_round(edit game: Game, edit input: io.Reader) {
 
   if game.is_screen_shared() {
     for seat, player in game.players {
-      if player.mind is :human { show_card(game, seat, edit input) }
+      if player.mind is :human { peek_at_card(game, seat, edit input) }
     }
   }
 
@@ -96,8 +97,13 @@ fn human_turn(edit game: Game, edit input: io.Reader) {
       some(:look) => Console.print(screen.doors(game))
       some(:imagine(route)) => Console.print(screen.imagined(game, route))
       some(:hopes) => Console.print(screen.hope_list(game.round))
+      some(:swap) if game.round.is_players_last_knock() => Console.print(screen.too_late_to_swap)
+      some(:swap) => {
+        swap_in_private(edit game, edit input)
+        Console.print(screen.doors(game))
+      }
       some(:card) => {
-        show_card(game, game.round.seat_to_knock(), edit input)
+        peek_at_card(game, game.round.seat_to_knock(), edit input)
         if game.is_screen_shared() { Console.print(screen.doors(game)) }
       }
       some(:board) => Console.print(screen.board(game.round))
@@ -115,6 +121,37 @@ fn human_turn(edit game: Game, edit input: io.Reader) {
   }
 }
 
+fn peek_at_card(game: Game, seat: Size, edit input: io.Reader) {
+  show_card(game, seat, edit input)
+  hide_card(game, edit input)
+}
+
+// Even the refusal of a second swap is a secret, since it tells of the first.
+fn swap_in_private(edit game: Game, edit input: io.Reader) {
+  show_card(game, game.round.seat_to_knock(), edit input)
+  if game.may_swap() {
+    Console.print(screen.hope_list(game.round))
+    has_swapped = ask_for_card(edit input) is some(card) and game.swap(card)
+    Console.print(screen.swap_outcome(has_swapped))
+  } else {
+    Console.print(screen.swapped_already)
+  }
+
+  hide_card(game, edit input)
+}
+
+// Returns none for an empty line.
+fn ask_for_card(edit input: io.Reader) -> CardIndex? {
+  loop {
+    match command.parse_swap_answer(ask(edit input, screen.swap_question).utf8_lossy()) {
+      some(:card(card)) => return card
+      some(:keep) => return none
+      some(:quit) => fail Abandoned {}
+      none => {}
+    }
+  }
+}
+
 fn show_card(game: Game, seat: Size, edit input: io.Reader) {
   claim before screen.secret_card(_, shown) { shown == seat }
   claim before screen.secret_card(_, _) {
@@ -128,13 +165,12 @@ fn show_card(game: Game, seat: Size, edit input: io.Reader) {
     any screen.secret_card(_, _) returned text { Console.print(text) called }
   }
 
-  if not game.is_screen_shared() {
-    Console.print(screen.secret_card(game, seat))
-    return
-  }
-
-  wait_for_name(edit input, game.players[seat])
+  if game.is_screen_shared() { wait_for_name(edit input, game.players[seat]) }
   Console.print(screen.secret_card(game, seat))
+}
+
+fn hide_card(game: Game, edit input: io.Reader) {
+  if not game.is_screen_shared() { return }
   pause(edit input, "Press Enter to hide it.")
   for _ in 0..lines_to_hide { Console.print("") }
 }

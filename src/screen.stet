@@ -72,6 +72,14 @@ pub proof fn a_peek_shows_no_other_card(a: Game, b: Game, seat: Size) {
   claim secret_card(a, seat) == secret_card(b, seat)
 }
 
+pub const too_late_to_swap = "It's too late to swap on your last knock."
+pub const swapped_already = "You've swapped once this round already."
+pub const swap_question = "Type a letter to swap, or press Enter to keep your card."
+
+pub fn swap_outcome(has_swapped: Bool) -> Str {
+  if has_swapped { "You've swapped." } else { "You keep your card." }
+}
+
 pub fn turn_start(game: Game) -> Text {
   player = game.players[game.round.seat_to_knock()]
   "--- Knock {game.round.route.size + 1} of {route_length}: {player.name} ---"
@@ -128,7 +136,7 @@ pub fn doors(game: Game) -> Text {
 }
 
 pub fn prompt(game: Game) -> Text {
-  "{game.players[game.round.seat_to_knock()].name}, which door? (a number, try, hopes, card, board, help or quit)"
+  "{game.players[game.round.seat_to_knock()].name}, which door? (a number, try, hopes, swap, card, board, help or quit)"
 }
 
 // What would happen if these were the next doors, whoever knocked at them.
@@ -205,13 +213,13 @@ fn reveal_card(game: Game, seat: Size) -> Text {
   card = game.card_of(seat)
   rumor = game.round.rumor()
   scored = game.points_of(seat).with_noun("point", "points")
-  if card.aim == rumor {
-    return "{secret_card(game, seat)}\n  Word for word! {scored}."
-  }
+  var held = secret_card(game, seat)
+  if game.swapped_from(seat) is some(dealt) { held += "\n  Swapped from card {letter(dealt)}." }
+  if card.aim == rumor { return "{held}\n  Word for word! {scored}." }
 
   matched = Part.all.filter(part => part.matches(card.aim, rumor)).map(part => part.title)
   """
-    {secret_card(game, seat)}
+    {held}
       {scored}. Matches: {if matched.is_empty() { "none" } else { matched.join(", ") }}.
       It could have come true by {route_names(card.route)}.
     """
