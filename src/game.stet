@@ -131,6 +131,11 @@ pub spec fn look_alike(a: Game, b: Game) -> Bool {
   identical(a, Game { ..b, dealt: a.dealt, hands: a.hands, rng: a.rng })
 }
 
+// The seat was dealt the same card in both games, and holds the same one now.
+pub spec fn same_secrets(a: Game, b: Game, seat: Size) -> Bool {
+  a.dealt.get(seat) == b.dealt.get(seat) and a.hands.get(seat) == b.hands.get(seat)
+}
+
 // Give the rivals other cards, or change what later rounds will deal, and a gossip does the same.
 pub proof fn gossips_never_peek(a: Game, b: Game, wits: Wits) {
   require identical(a.round, b.round)

@@ -15,6 +15,10 @@ pub fn best(round: Round, aim: Rumor) -> Hope {
   hope
 }
 
+pub fn can_come_true(round: Round, aim: Rumor) -> Bool {
+  best(round, aim).points == score.most_points
+}
+
 // Tries each way to finish a route that has led to `rumor`, in the order of the street.
 fn improve(
   edit hope: Hope,

@@ -253,7 +253,8 @@ test "a lone player is shown no card but their own until the last door" with sce
     (letter, sentence) = (lines[at].trim_prefix("Ann holds card "), lines[at + 1].trim())
     beside_doors = during_play.count("\nCard {letter} {sentence}\n")
     peeks = during_play.count("\nAnn holds card {letter}\n  {sentence}\n")
-    expect beside_doors > 0 and beside_doors == during_play.count("\nCard ")
+    hints = during_play.count("\nCard {letter[..1]} can't come true now. ")
+    expect beside_doors > 0 and beside_doors + hints == during_play.count("\nCard ")
     expect peeks > 0 and peeks == during_play.count(" holds card ")
   }
 }
@@ -617,4 +618,15 @@ test "keeping my card is scrolled away too, and `quit` at the question leaves" w
     "4 points, by 2 3 5 8 9",
   ])
   expect said[2..] == ["{asking("Bob")}Bob {card_e}{hopes}{question}{goodbye}"]
+}
+
+test "the doors tell a lone player of a dead card for as long as they may swap it" with scenarios {
+  hint = "\nCard D can't come true now. Type swap to take another.\n"
+  said = replies("Ann --seed 3", "look\n1\nlook\nswap\n\n2\n")
+  expect not said[0].contains("can't come true")
+  for reply in said[1..4] { expect reply.ends_with("twice{hint}") }
+  expect said[4].contains("Knock 5 of 6: Ann") and not said[4].contains("can't come true")
+
+  // Card B is dead too, but there's no second swap.
+  expect not replies("Ann --seed 3", "1\nswap\nb\n")[1].contains("can't come true")
 }

@@ -89,22 +89,25 @@ fn human_turn(edit game: Game, edit input: io.Reader) {
   // Nothing else that's typed changes the game, so it's still the same player's knock.
   claim before Game.knock(now, _) { identical(now, old game) }
 
-  Console.print(screen.doors(game))
+  // The doors can take a search of every route, so they're kept until a swap may change them.
+  var doors = screen.doors(game)
+  Console.print(doors)
   loop {
     line = ask(edit input, screen.prompt(game))
     match command.parse(line.utf8_lossy(), game.round.deal.street) {
       none => Console.print("That's neither a door nor a command. Type help to see them.")
-      some(:look) => Console.print(screen.doors(game))
+      some(:look) => Console.print(doors)
       some(:imagine(route)) => Console.print(screen.imagined(game, route))
       some(:hopes) => Console.print(screen.hope_list(game.round))
       some(:swap) if game.round.is_players_last_knock() => Console.print(screen.too_late_to_swap)
       some(:swap) => {
         swap_in_private(edit game, edit input)
-        Console.print(screen.doors(game))
+        doors = screen.doors(game)
+        Console.print(doors)
       }
       some(:card) => {
         peek_at_card(game, game.round.seat_to_knock(), edit input)
-        if game.is_screen_shared() { Console.print(screen.doors(game)) }
+        if game.is_screen_shared() { Console.print(doors) }
       }
       some(:board) => Console.print(screen.board(game.round))
       some(:help) => Console.print(help.rules())

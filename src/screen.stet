@@ -1,7 +1,7 @@
 // The words that the game prints. Each function returns whole lines, without a final newline.
 import unicode
 import ./deal { CardIndex, route_length }
-import ./game { Game, Player, has_two_people, look_alike }
+import ./game { Game, Player, has_two_people, look_alike, same_secrets }
 import ./hopes
 import ./neighbors { Neighbor }
 import ./round { Refusal, Round }
@@ -132,7 +132,14 @@ pub fn doors(game: Game) -> Text {
     rows.push(row)
   }
 
-  text + indented_table(rows)
+  text + indented_table(rows) + swap_hint(game)
+}
+
+fn swap_hint(game: Game) -> Text {
+  aim = open_aim(game) else return ""
+  if not game.may_swap() or hopes.can_come_true(game.round, aim) { return "" }
+  card = game.hand_of(game.round.seat_to_knock())
+  "\nCard {letter(card)} can't come true now. Type swap to take another."
 }
 
 pub fn prompt(game: Game) -> Text {
@@ -153,11 +160,10 @@ pub fn imagined(game: Game, doors_ahead: [Neighbor]) -> Text {
 }
 
 // On my turn I'm shown the same whatever cards the others hold, and on a shared screen, whatever I
-// hold.
+// hold and whether or not I've swapped.
 pub proof fn a_turn_shows_no_other_card(a: Game, b: Game, doors_ahead: [Neighbor]) {
   require look_alike(a, b)
-  require has_two_people(a.players)
-    or a.hand_of(a.round.seat_to_knock()) == b.hand_of(b.round.seat_to_knock())
+  require has_two_people(a.players) or same_secrets(a, b, a.round.seat_to_knock())
 
   claim doors(a) == doors(b)
   claim imagined(a, doors_ahead) == imagined(b, doors_ahead)
