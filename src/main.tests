@@ -3,7 +3,7 @@ import random
 import server/scenarios { CommandResult, becomes_true, run_command, start_command }
 import ./game { Player }
 import ./neighbors { Neighbor }
-import ./referee { expect_fair_game }
+import ./referee { Swap, expect_fair_game }
 
 fn run_game(arguments: Str, input: Str = "") -> CommandResult {
   var outcome = CommandResult {}
@@ -377,6 +377,8 @@ const stray_lines: List<(Text, Text?)> = [
   ("Mrs. Prattle", none),
   ("card", none),
   ("try 1", none),
+  ("swap", none),
+  ("b", none),
   ("sid", none),
 ]
 
@@ -414,7 +416,10 @@ test "whatever is typed on a shared screen, a card follows its holder's name and
       }
     }
 
-    if asked is not none or line.starts_with("Press Enter") or line.contains(", which door?") {
+    if asked is not none
+        or line.starts_with("Press Enter")
+        or line.starts_with("Type a letter")
+        or line.contains(", which door?") {
       answered += 1
     }
   }
@@ -629,4 +634,93 @@ test "the doors tell a lone player of a dead card for as long as they may swap i
 
   // Card B is dead too, but there's no second swap.
   expect not replies("Ann --seed 3", "1\nswap\nb\n")[1].contains("can't come true")
+}
+
+// Two ways to type one game, with the same commands and knocks. Asked for a letter, the people in
+// `swapping` pick any, and those in `keeping` press Enter.
+data Scripts { swapping: Text = "", keeping: Text = "", swaps: List<Swap> = [] }
+
+fn Scripts.add(edit self, lines: Str) {
+  @swapping += lines
+  @keeping += lines
+}
+
+// The knocks come from a Game in which nobody ever swaps.
+fn write_scripts(players: [Player], round_count: Int, seed: Int) -> Scripts {
+  var game = Game.new(copy players, round_count, seed), rng = random.new(seed), scripts = Scripts {}
+  people = players.filter(player => player.mind is :human)
+  for rounds_played in 0..round_count {
+    if rounds_played > 0 {
+      game.start_next_round()
+      scripts.add("\n")
+    }
+
+    if people.size > 1 {
+      scripts.add(people.map(person => "{person.name}\n\n").join(""))
+    }
+
+    for knock in 0..6 {
+      seat = (rounds_played + knock) % players.size
+      if players[seat].mind is :gossip(wits) {
+        game.knock(game.gossip_door(wits))
+        continue
+      }
+
+      for _ in 0..rng.below(3) {
+        scripts.add("swap\n")
+        if knock >= 6 - players.size { continue }
+        if people.size > 1 { scripts.add("{players[seat].name}\n") }
+
+        scripts.keeping += "\n"
+        if not scripts.swaps.any(
+          made => made.rounds_played == rounds_played and made.seat == seat
+        ) {
+          card = rng.below(6)
+          scripts.swapping += "{Char(u8(card + 'a'))}\n"
+          if card != game.hand_of(seat) { scripts.swaps.push(Swap { rounds_played, seat, card }) }
+        }
+
+        if people.size > 1 { scripts.add("\n") }
+      }
+
+      door = rng.choice(game.round.open_doors()) else panic("there are more doors than knocks")
+      scripts.add("hopes\ntry {door.name}\nlook\n{door.name}\n")
+      game.knock(door)
+    }
+  }
+
+  scripts
+}
+
+// A shared screen's transcript, without what's scrolled away or follows a round's last door.
+fn left_in_view(transcript: Str) -> Text {
+  public = transcript.split_text(hidden).map(part => part.cut_text("looked away.\n").0).join("")
+  public.split_text("=== Round ").map(round => round.cut_text("the whole village knows").0).join("")
+}
+
+fn knocks_and_mutters(transcript: Str) -> List<Str> {
+  transcript.lines().filter(line => line.contains(" tells ") or line.contains(" mutters, "))
+}
+
+test "at any table, swaps are scored, and change nothing that a rival sees or a gossip does"
+    with scenarios {
+  set_time_limit(120s)
+  (people, gossips) = each((1, 1), (1, 2), (2, 0), (2, 1), (3, 0))
+  seed = each(0..2)
+  names = ["Ann", "Bob", "Cy"].first_items(people).map(name => Text(name))
+  players = seating.arrange(names, gossips, :sharp)
+  scripts = write_scripts(players, 4, seed)
+  expect not scripts.swaps.is_empty()
+
+  arguments = "{names.join(" ")} --gossips {gossips} --rounds 4 --seed {seed}"
+  swapping = run_game(arguments, input: scripts.swapping).stdout
+  keeping = run_game(arguments, input: scripts.keeping).stdout
+  seated = players.map(player => player.name[..])
+  expect_fair_game(swapping, seated, 4, seed, scripts.swaps)
+  expect_fair_game(keeping, seated, 4, seed)
+  expect knocks_and_mutters(swapping) == knocks_and_mutters(keeping)
+  if people > 1 {
+    expect left_in_view(swapping) == left_in_view(keeping)
+    expect left_in_view(swapping).count("--- Knock ") == 24
+  }
 }

@@ -1,10 +1,20 @@
 // Follows the transcript of a whole game, and checks it against the rules. It takes each round's
 // deal and hands from a Game with the same seed, and works out the turns and the scores by itself.
+// It's told of any swaps, and that Game never is.
 import ./game { Game, Player }
 import ./neighbors { Neighbor }
 import ./rumor { Rumor }
 
-pub fn expect_fair_game(transcript: Str, names: [Str], round_count: Int, seed: Int) {
+// In that round, counted from 0, that seat took another card.
+pub data Swap { rounds_played: Int, seat: Int, card: Int }
+
+pub fn expect_fair_game(
+  transcript: Str,
+  names: [Str],
+  round_count: Int,
+  seed: Int,
+  swaps: [Swap] = [],
+) {
   var dealer = Game.new(names.map(name => Player { name, mind: :human }), round_count, seed)
   var totals = List.filled(names.size, 0)
   rounds = transcript.split_text("=== Round ").list()[1..]
@@ -22,11 +32,14 @@ pub fn expect_fair_game(transcript: Str, names: [Str], round_count: Int, seed: I
     for door in route { dealer.knock(door) }
 
     for seat, name in names {
-      hand = dealer.hand_of(seat)
+      dealt = dealer.hand_of(seat)
+      taken = swaps.first_where(made => made.rounds_played == rounds_played and made.seat == seat)
+      hand = taken?.card else dealt
+      note = if taken is none { "" } else { "  Swapped from card {letter(dealt)}.\n" }
       aim = deal.cards[hand].aim
       (points, reason) = judge(aim, ending)
       expect printed.contains(
-        "\n{name} holds card {letter(hand)}:\n  {aim.sentence()}\n  {reason}\n"
+        "\n{name} holds card {letter(hand)}:\n  {aim.sentence()}\n{note}  {reason}\n"
       )
       totals[seat] += points
     }

@@ -33,6 +33,14 @@ expect_count 1 'Goodbye'
 expect_count 100002 '^Type Ann to see the card'
 expect_count 1 ' holds card '
 
+# At the question that `swap` asks, they just repeat it.
+{
+  echo swap; head -c 5000000 /dev/zero | tr '\0' A; printf '\nA\377\n'
+  yes G | head -n 100000; echo A
+} | "$PROGRAM" --seed 3 > out
+expect_count 100003 '^Type a letter to swap'
+expect_count 1 "^You've swapped"
+
 # Input that can't be read, such as a folder, is an error and not a goodbye.
 status=0
 "$PROGRAM" < . > out 2>&1 || status=$?
