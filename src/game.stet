@@ -105,6 +105,11 @@ pub fn Game.knock(edit self, neighbor: Neighbor) {
 
 // Whether the player whose turn it is may take another card.
 pub fn Game.may_swap(self) -> Bool {
+  claim result
+    == (@is_human_turn()
+      and @hands[@round.seat_to_knock()] == @dealt[@round.seat_to_knock()]
+      and not @round.is_players_last_knock())
+
   seat = @round.seat_to_knock()
   @players[seat].mind is :human
     and not @round.is_players_last_knock()
@@ -115,6 +120,12 @@ pub fn Game.may_swap(self) -> Bool {
 // it's the one that they have, which doesn't use up their swap.
 pub fn Game.swap(edit self, card: CardIndex) -> Bool {
   proved require @may_swap()
+  claim @hands == (old @hands).with_item_at(@round.seat_to_knock(), card)
+  claim result == (card != (old @hands)[@round.seat_to_knock()])
+  claim @may_swap() == not result
+
+  // The round, the scores and what later rounds will deal all stay as they were.
+  claim identical(self, Game { ..old self, hands: @hands })
 
   seat = @round.seat_to_knock()
   replace(edit @hands[seat], card) != card
@@ -134,6 +145,19 @@ pub spec fn look_alike(a: Game, b: Game) -> Bool {
 // The seat was dealt the same card in both games, and holds the same one now.
 pub spec fn same_secrets(a: Game, b: Game, seat: Size) -> Bool {
   a.dealt.get(seat) == b.dealt.get(seat) and a.hands.get(seat) == b.hands.get(seat)
+}
+
+// All that differs is the card of the player whose turn it is.
+pub spec fn differs_by_own_card(a: Game, b: Game) -> Bool {
+  identical(a, Game { ..b, hands: a.hands }) and every seat in 0..b.players.size {
+    seat == b.round.seat_to_knock() or same_secrets(a, b, seat)
+  }
+}
+
+pub proof fn rivals_never_bar_a_swap(a: Game, b: Game) {
+  require look_alike(a, b), same_secrets(a, b, a.round.seat_to_knock())
+
+  claim a.may_swap() == b.may_swap()
 }
 
 // Give the rivals other cards, or change what later rounds will deal, and a gossip does the same.

@@ -18,6 +18,11 @@ claim never uses Game.hand_of except [
   screen.round_end,
 ]
 
+// The same goes for whether a player has swapped, and for making a swap, even in a copy of the
+// game.
+claim never uses Game.swapped_from except [screen.doors, screen.round_end, play.swap_in_private]
+claim never uses Game.swap except [play.swap_in_private]
+
 // A card also shows in the door that a gossip would pick for it, and in the totals of a copy of the
 // game that's played to its end. So those calls are only for making a real knock.
 claim never uses Game.gossip_door except [play.gossip_turn]

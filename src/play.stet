@@ -2,7 +2,7 @@
 import io
 import ./command
 import ./deal { CardIndex }
-import ./game { Game, Player, has_two_people }
+import ./game { Game, Player, differs_by_own_card, has_two_people }
 import ./gossip { Wits }
 import ./help
 import ./screen
@@ -86,13 +86,20 @@ fn human_turn(edit game: Game, edit input: io.Reader) {
 
   claim before Game.knock(_, _) { Game.knock never returned _ }
 
-  // Nothing else that's typed changes the game, so it's still the same player's knock.
-  claim before Game.knock(now, _) { identical(now, old game) }
+  // Nothing else that's typed changes the game, except that `swap` may change the player's own
+  // card. So it's still the same player's knock.
+  claim before Game.knock(now, _) {
+    differs_by_own_card(now, old game) and (Game.swap called or identical(now, old game))
+  }
+
+  claim before swap_in_private(_, _) { last command.parse returned some(:swap) }
 
   // The doors can take a search of every route, so they're kept until a swap may change them.
   var doors = screen.doors(game)
   Console.print(doors)
   loop {
+    invariant doors == screen.doors(game)  // They're never out of date.
+
     line = ask(edit input, screen.prompt(game))
     match command.parse(line.utf8_lossy(), game.round.deal.street) {
       none => Console.print("That's neither a door nor a command. Type help to see them.")
@@ -131,6 +138,28 @@ fn peek_at_card(game: Game, seat: Size, edit input: io.Reader) {
 
 // Even the refusal of a second swap is a secret, since it tells of the first.
 fn swap_in_private(edit game: Game, edit input: io.Reader) {
+  claim differs_by_own_card(game, old game)
+  claim Game.swap called or identical(game, old game)
+  claim Game.swap.calls.size <= 1
+  claim never uses Game.swapped_from except [Game.may_swap]
+
+  // A player who may swap is asked, and gets the card that they name and no other.
+  claim before Game.swap(_, card) {
+    last command.parse_swap_answer returned some(:card(named)) and named == card
+  }
+
+  claim if succeeds and (old game).may_swap() {
+    last command.parse_swap_answer returned some(answer)
+      and (answer is :keep
+        or answer is :card(named) and game.hand_of(game.round.seat_to_knock()) == named)
+  }
+
+  // On a shared screen, all of it comes after the player's name, and is then scrolled away.
+  claim before Game.may_swap(now) { identical(now, old game) and show_card returned _ }
+  claim if succeeds and has_two_people(game.players) {
+    io.printed() is some(printed) and printed.ends_with(repeated_byte('\n', 100))
+  }
+
   show_card(game, game.round.seat_to_knock(), edit input)
   if game.may_swap() {
     Console.print(screen.hope_list(game.round))
@@ -173,9 +202,17 @@ fn show_card(game: Game, seat: Size, edit input: io.Reader) {
 }
 
 fn hide_card(game: Game, edit input: io.Reader) {
+  claim if succeeds and has_two_people(game.players) {
+    io.printed() is some(printed) and printed.ends_with(repeated_byte('\n', 100))
+  }
+
   if not game.is_screen_shared() { return }
   pause(edit input, "Press Enter to hide it.")
-  for _ in 0..lines_to_hide { Console.print("") }
+  for done in 0..lines_to_hide {
+    invariant io.printed() is some(printed) and printed.ends_with(repeated_byte('\n', done))
+
+    Console.print("")
+  }
 }
 
 // The name is tried before `quit`, since somebody may be called Quit.
@@ -215,6 +252,7 @@ fn wait_for_name(edit input: io.Reader, holder: Player) {
 
   var line = ask(edit input, screen.name_prompt(holder))
   while not seating.is_name_of(holder, line) {
+    invariant last io.Reader.read_line returned some(latest) and latest == line
     invariant every io.Reader.read_line(_, _) returned answer {
       answer is some(typed) and (typed == line or not seating.is_name_of(holder, typed))
     }

@@ -136,6 +136,11 @@ pub fn doors(game: Game) -> Text {
 }
 
 fn swap_hint(game: Game) -> Text {
+  claim result.is_empty()
+    == (has_two_people(game.players)
+      or not game.may_swap()
+      or hopes.can_come_true(game.round, game.card_of(game.round.seat_to_knock()).aim))
+
   aim = open_aim(game) else return ""
   if not game.may_swap() or hopes.can_come_true(game.round, aim) { return "" }
   card = game.hand_of(game.round.seat_to_knock())
@@ -167,6 +172,8 @@ pub proof fn a_turn_shows_no_other_card(a: Game, b: Game, doors_ahead: [Neighbor
 
   claim doors(a) == doors(b)
   claim imagined(a, doors_ahead) == imagined(b, doors_ahead)
+
+  prove swap_hint(a) == swap_hint(b)
 }
 
 pub fn refusal(reason: Refusal, neighbor: Neighbor) -> Text {
