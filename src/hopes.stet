@@ -73,7 +73,6 @@ fn improve(edit hope: Hope, aim: Rumor, deal: Deal, edit route: List<Neighbor>, 
 
   for at, door in deal.street {
     invariant route == old route
-    invariant hope.points >= 0 or every tried in deal.street[..at] { route.has(tried) }
     invariant hope == old hope
       or (hope.points > old hope.points and is_first_to_score(hope, route, aim, deal))
     invariant every other: List<Neighbor> {

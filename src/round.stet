@@ -49,9 +49,7 @@ pub fn Round.seat_to_knock(self) -> Size {
 // Whether the player who is to knock has no later turn in this round.
 pub fn Round.is_players_last_knock(self) -> Bool {
   claim result
-      == every knock in 0..6 { knock <= @route.size or @seat_at(knock) != @seat_to_knock() } by {
-    cases @player_count
-  }
+    == every knock in 0..6 { knock <= @route.size or @seat_at(knock) != @seat_to_knock() }
 
   @route.size + @player_count >= route_length
 }
