@@ -35,12 +35,22 @@ On your turn, type a door's number or a neighbor's name. `try 4 1 7` shows what 
 without knocking. There are also `look`, `card`, `board`, `help` and `quit`. A game ends by printing
 the `--seed` that deals it again, unless you gave one.
 
+Your rivals' knocks can leave your card with no way to come true. Two commands help, and neither
+takes a knock:
+- `hopes` lists the most that each card can still score, and the doors that would do it, whoever
+  knocks at them.
+- `swap` lets you secretly take any other card on the board, once a round and not on your last
+  knock. Only people swap, and the gossips aren't told. A rival may hold the card that you take, so
+  two players may end up with one card, and then both score it in full. If you're the only person,
+  the doors say when your card can't come true and you may still swap.
+
 `--rounds` takes any number from 1, but only a multiple of the number of players gives everyone the
 last knock equally often.
 
-When two or three people share the screen, type your name to see your card, and press Enter to
-scroll it away. That stops accidents, but not cheats: anyone can scroll back to a card or type
-another person's name. Everyone sees a `try`, too.
+When two or three people share the screen, type your name to see or swap your card, and press Enter
+to scroll it away. That stops accidents, but not cheats: anyone can scroll back to a card or type
+another person's name. Everyone sees a `try`, too, and that you typed `swap`, but not whether you
+went on to take a card.
 
 ## How sure it is
 
@@ -50,7 +60,7 @@ Proved, of the rules:
   the same words is only tested.
 - In no sentence of a round is anybody their own victim.
 - Every card dealt is exactly the ending of some route through six different doors of its street.
-  No two cards on the board are the same, and no two players hold the same one.
+  No two cards on the board are the same, and no two players are dealt the same one.
 - No neighbor hears a rumor twice. A knock is accepted just when the round isn't over and the
   neighbor is on the street and hasn't heard. A refused knock changes nothing.
 - A person knocks only at the door that their last command was read as.
@@ -60,19 +70,33 @@ Proved, of the rules:
   five parts. Their order, the order of the words, and who's said to tell whom are only tested.
 - The last knock adds to each total the points for that player's own card, as given above, and no
   other knock scores. A card that comes true outscores every other card.
+- `hopes` finds, for each card, a way to finish the round that scores just what it says. No way
+  scores more, and of those that score the same it has the lowest first door, then the lowest
+  second, and so on. Printing the points and the doors' numbers is only tested.
+- A player may swap just when they're a person, haven't swapped this round and have another knock to
+  come. They get the card that their answer was read as, and keeping their own doesn't use up the
+  swap. Nothing else changes: not the turn, a rival's card, the scores or what later rounds deal.
+- The hint to swap is made just when one person plays, they may swap, and no route ends in
+  their card. Its words, and that the doors end with it, are only tested.
 - The verdict comes only after the last door of the last round, and the leaders are just those with
   the highest total. Printing the scores and the winners' names is only tested.
 
 Proved, of the secret cards:
 - A gossip picks an open door. It would pick the same one, and mutter the same words, whatever cards
-  its rivals held.
+  its rivals held, and whether or not they had swapped.
 - The doors and `try` are shown only on a person's turn, and read the same whatever cards the others
   hold. That the card and the points in them are printed rightly is only tested.
 - The screen counts as shared just when two or more people play. Then the doors and `try` read the
-  same whatever cards anyone holds.
+  same whatever cards anyone holds, and whoever has swapped.
+- Whether a player may swap doesn't depend on their rivals' cards or swaps, and the `hopes` list is
+  made without sight of anyone's card.
+- On a shared screen, `swap` doesn't look at whether the player has swapped until they've typed
+  their name, and unless the game is left there, it ends with 100 blank lines. That all the rest of
+  the transcript is the same with or without a swap, until the last door, is only tested.
 - On a shared screen, until the last door, a card is shown only when its holder has been prompted
   and the latest line typed is their name. No two players' names compare as the same. Which
-  spellings count as a name, the prompt's words, and scrolling the card away are only tested.
+  spellings count as a name, the prompt's words, and that each card is scrolled away are only
+  tested.
 - A wrong answer to that prompt costs nothing: the name is still accepted, and it's still the same
   player's knock. Only a line that's read as `quit`, or input that ends or can't be read, leaves the
   game there.
@@ -81,8 +105,9 @@ Proved, of the secret cards:
 - A seed that the players didn't choose is drawn at random from at least 2^59. That main, which
   holds it, doesn't give it away until the game has ended is only tested.
 - Outside src/game.stet, the only code that can read a secret card is the code for the doors, `try`,
-  a player's own card, the muttering and the end of a round. Only a turn can knock, and just once,
-  even in a copy of the game, and only a gossip's turn can ask which door a card would pick. Inside
+  a player's own card, the muttering and the end of a round. Only the doors, `swap` and the end of a
+  round can tell who has swapped. Even in a copy of the game, only a turn can knock and only `swap`
+  can swap, each just once, and only a gossip's turn can ask which door a card would pick. Inside
   that file there are no such limits.
 
 These proofs are about calls that return, so they don't rule out a panic or a hang. Nor do they hide
@@ -93,4 +118,5 @@ Only tested:
 - That dealing finishes, and that any seat may get any card.
 - That a gossip plays for its own card, plans and guesses well, and mutters its honest guess.
 - Reading the command line and what's typed, and the wording of all that's printed. A referee
-  (src/referee.tests) checks whole transcripts at all seven mixes of people and gossips.
+  (src/referee.tests) checks whole transcripts at all seven mixes of people and gossips, and with
+  swaps at the five that have a person.
