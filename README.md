@@ -72,12 +72,13 @@ Proved, of the rules:
   other knock scores. A card that comes true outscores every other card.
 - `hopes` finds, for each card, a way to finish the round that scores just what it says. No way
   scores more, and of those that score the same it has the lowest first door, then the lowest
-  second, and so on. Printing the points and the doors' numbers is only tested.
+  second, and so on. Printing the points and the doors' numbers under each card is only tested.
 - A player may swap just when they're a person, haven't swapped this round and have another knock to
   come. They get the card that their answer was read as, and keeping their own doesn't use up the
-  swap. Nothing else changes: not the turn, a rival's card, the scores or what later rounds deal.
-- The hint to swap is made just when one person plays, they may swap, and no route ends in
-  their card. Its words, and that the doors end with it, are only tested.
+  swap. Nothing else changes: not the turn, a rival's card, the scores or the random numbers that
+  later rounds are dealt from. That those rounds are dealt the same is only tested.
+- The hint to swap is made just when one person plays, they may swap, and no route ends in their
+  card. Its words, and that the doors end with it, are only tested.
 - The verdict comes only after the last door of the last round, and the leaders are just those with
   the highest total. Printing the scores and the winners' names is only tested.
 
