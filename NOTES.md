@@ -1,7 +1,11 @@
 # Notes
 
 ## Open questions about the spec
-None.
+- Should people who share a screen have a private way to see their swap in the story? The ticket
+  asks for a line such as `Ann swaps card D for card E.`, but there everyone would read it, which
+  breaks rules 8, 9 and 12. So on a shared screen the story has the knocks and nobody's swap. It
+  could instead ask for my name and scroll away, as `card` does, but it would have to do that every
+  time, or the asking would give the swap away.
 
 ## Rules that must always hold
 1. A neighbor always changes the same sentence in the same way, as their habit says.
@@ -22,6 +26,9 @@ None.
     of it. On a shared screen, until the last door, nothing that's left in view shows whether I
     swapped, or for what.
 13. I swap once a round at most, never on my last knock, and it changes nobody else's card.
+14. The story has every knock of this round, in order, with the player who made it and the sentence
+    that it led to.
+15. Asking for the story changes nothing: it's still my knock, and I may swap just as before.
 
 ## Other rules
 - Two or three play, and the rumor stops at the sixth of nine doors.
@@ -36,6 +43,11 @@ None.
   it shows my card first, and only then says if I've swapped already.
 - The round's end reports a card that I swapped for as if I'd been dealt it, and names the old one.
 - When I'm the only person, the doors tell me if my card can't come true and I may still swap.
+- `story` gives this round's opening sentence, and each knock as the two lines that reported it. It
+  has no blank lines, headings, mutters, tries or refused knocks. It's a command only at the turn's
+  prompt, which doesn't list it, and it works on my last knock too.
+- When I'm the only person, the story has a line for my swap, at the point where I made it. Keeping
+  my card gets no line. On a shared screen, the story is the same for everyone and needs no name.
 - Each round has a new street, drawn from fourteen neighbors: three who change the people, and two
   each for the deed, the place and the number.
 - The first knock moves on by a seat each round. By default there are two rounds for each player,
