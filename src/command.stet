@@ -7,6 +7,7 @@ pub type Command =
   | imagine(List<Neighbor>)
   | hopes
   | swap
+  | story
   | look
   | card
   | board
@@ -27,6 +28,7 @@ pub fn parse(line: Str, street: [Neighbor]) -> Command? {
     [] | ["look"] => :look
     ["hopes"] => :hopes
     ["swap"] => :swap
+    ["story"] => :story
     ["card"] => :card
     ["board"] => :board
     ["help"] | ["?"] => :help

@@ -10,6 +10,8 @@ expect parse(" Hopes ", street) == :hopes
 expect parse("hopes a", street) is none
 expect parse("SWAP", street) == :swap
 expect parse("swap c", street) is none
+expect parse("\tStory ", street) == :story
+expect parse("story 2", street) is none
 expect parse("", street) == :look
 
 test "a line that names no door is no command" {

@@ -23,3 +23,7 @@ test "help explains `hopes` and `swap`" {
   expect rules().contains("two players may end up with one card")
   expect rules().contains("hopes         show the most that each card can still score")
 }
+
+test "help lists `story`" {
+  expect rules().contains("\n  story         tell this round again")
+}

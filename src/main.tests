@@ -724,3 +724,43 @@ test "at any table, swaps are scored, and change nothing that a rival sees or a 
     expect left_in_view(swapping).count("--- Knock ") == 24
   }
 }
+
+// The pieces of a story in seed 3's first round.
+const story_opening = "The story so far:\n  The miller chased the baker at the forge three times.\n"
+
+const knocks_1_4 = """
+  Ann tells Cuthbert, who blames the culprit's cousin:
+    The miller's cousin chased the baker at the forge three times.
+  Mrs. Prattle tells Opal, who swears to the opposite deed:
+    The miller's cousin hugged the baker at the forge three times.
+
+  """
+
+test "`story` tells the round from its opening sentence, as often as I ask" with scenarios {
+  said = replies("Ann --seed 3", "story\n1\nstory\nstory\nquit\n")
+  expect said[0] == story_opening and said[1].starts_with("Ann tells Cuthbert, ")
+  expect said[2..] == [story_opening + knocks_1_4, story_opening + knocks_1_4, goodbye]
+}
+
+test "I may ask for the story on my last knock" with scenarios {
+  said = replies("--easy --rounds 1 --seed 3", "2\n9\nstory\nquit\n")
+  story = """
+    {story_opening}Newcomer tells Sid, who swaps the two people:
+      The baker chased the miller at the forge three times.
+    Mrs. Prattle tells Opal, who swears to the opposite deed:
+      The baker hugged the miller at the forge three times.
+    Newcomer tells Hal, who halves the number, rounding up:
+      The baker hugged the miller at the forge twice.
+    Mrs. Prattle tells Gus, who makes the goat the victim:
+      The baker hugged the goat at the forge twice.
+
+    """
+  expect said[2..] == [story, goodbye]
+}
+
+test "at any other question, `story` is a line like any other" with scenarios {
+  script = "?\nAnn\n?\nBob\n\nswap\n?\nAnn\n?\nA\n?\n1\n2\n3\n4\n5\n6\n?\n"
+  printed = run_game("Ann Bob --seed 3", input: script.replace("?", "story")).stdout
+  expect printed == run_game("Ann Bob --seed 3", input: script.replace("?", "nonsense")).stdout
+  expect printed.ends_with("next rumor.\n{asking("Ann")}{goodbye}")
+}

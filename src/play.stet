@@ -112,6 +112,7 @@ fn human_turn(edit game: Game, edit input: io.Reader) {
         doors = screen.doors(game)
         Console.print(doors)
       }
+      some(:story) => Console.print(screen.story(game))
       some(:card) => {
         peek_at_card(game, game.round.seat_to_knock(), edit input)
         if game.is_screen_shared() { Console.print(doors) }

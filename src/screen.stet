@@ -3,7 +3,7 @@ import unicode
 import ./deal { CardIndex, route_length }
 import ./game { Game, Player, has_two_people, look_alike, same_secrets }
 import ./hopes
-import ./neighbors { Neighbor }
+import ./neighbors { Neighbor, follow }
 import ./round { Refusal, Round }
 import ./rumor { Rumor }
 import ./score { Part }
@@ -184,13 +184,26 @@ pub fn refusal(reason: Refusal, neighbor: Neighbor) -> Text {
   }
 }
 
+// The round's first knock is number 0.
+fn knock_report(game: Game, knock: Size) -> Text {
+  neighbor = game.round.route[knock]
+  player = game.players[game.round.seat_at(knock)]
+  told = follow(game.round.deal.opening, game.round.route[..knock + 1])
+  "{player.name} tells {neighbor.title}, who {neighbor.habit}:\n  {told.sentence()}"
+}
+
 // Reports the knock that was just made.
 pub fn retelling(game: Game) -> Text {
+  require not game.round.route.is_empty()
   claim result.ends_with(game.round.rumor().sentence())
 
-  neighbor = game.round.route.last() else panic("somebody has knocked")
-  player = game.players[game.round.seat_at(game.round.route.size - 1)]
-  "{player.name} tells {neighbor.title}, who {neighbor.habit}:\n  {game.round.rumor().sentence()}"
+  knock_report(game, game.round.route.size - 1)
+}
+
+pub fn story(game: Game) -> Text {
+  var text = "The story so far:\n  {game.round.deal.opening.sentence()}"
+  for knock in 0..game.round.route.size { text += "\n{knock_report(game, knock)}" }
+  text
 }
 
 table hedge(percent: Int) -> Str {
