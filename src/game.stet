@@ -15,8 +15,9 @@ pub type Game {
   pub readonly round_number: Int,
   pub readonly round: Round,
   pub readonly totals: List<Int>,
-  dealt: List<CardIndex>,  // the card that each seat began the round with
-  hands: List<CardIndex>,  // each seat's secret card, which differs from that after a swap
+  dealt: List<CardIndex>,     // the card that each seat began the round with
+  hands: List<CardIndex>,     // each seat's secret card, which differs from that after a swap
+  swap_moments: List<Size?>,  // for each seat that has swapped, how many knocks came before that
   rng: Rng,
 }
   claim @players.size == @round.player_count
@@ -37,7 +38,18 @@ pub fn Game.new(take players: List<Player>, round_count: Int, seed: Int) -> Game
   round = Round.new(Deal.new(edit rng), players.size, first_seat: 0)
   hands = draw_hands(edit rng, players.size)
   totals = List.filled(players.size, 0)
-  Game { players, round_count, round_number: 1, round, dealt: hands, hands, totals, rng }
+  swap_moments: List<Size?> = List.filled(players.size, none)
+  Game {
+    players,
+    round_count,
+    round_number: 1,
+    round,
+    dealt: hands,
+    hands,
+    swap_moments,
+    totals,
+    rng,
+  }
 }
 
 fn draw_hands(edit rng: Rng, player_count: Size) -> List<CardIndex> {
@@ -65,12 +77,14 @@ pub spec fn has_two_people(players: [Player]) -> Bool {
 
 pub spec fn Game.is_human_turn(self) -> Bool { @players[@round.seat_to_knock()].mind is :human }
 
-// These two are how other modules learn a seat's secrets. main.stet lists who may.
+// These three are how other modules learn a seat's secrets. main.stet lists who may.
 pub fn Game.hand_of(self, seat: Size) -> CardIndex { @hands[seat] }
 
 pub fn Game.swapped_from(self, seat: Size) -> CardIndex? {
   if @hands[seat] == @dealt[seat] { none } else { @dealt[seat] }
 }
+
+pub fn Game.knocks_before_swap(self, seat: Size) -> Size? { @swap_moments[seat] }
 
 pub fn Game.card_of(self, seat: Size) -> read Card {
   claim result == @round.deal.cards[@hands[seat]]
@@ -128,7 +142,10 @@ pub fn Game.swap(edit self, card: CardIndex) -> Bool {
   claim identical(self, Game { ..old self, hands: @hands })
 
   seat = @round.seat_to_knock()
-  replace(edit @hands[seat], card) != card
+  if card == @hands[seat] { return false }
+  @hands[seat] = card
+  @swap_moments[seat] = @round.route.size
+  true
 }
 
 // Where a gossip would knock, if it had the current turn.
@@ -181,6 +198,7 @@ pub fn Game.start_next_round(edit self) {
   @round = Round.new(Deal.new(edit @rng), @round.player_count, first_seat)
   @dealt = draw_hands(edit @rng, @players.size)
   @hands = @dealt
+  @swap_moments = List.filled(@players.size, none)
   @round_number += 1
 }
 

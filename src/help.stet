@@ -35,7 +35,7 @@ pub fn rules() -> Text {
       try 4 1 7     see what those doors would do in that order, without knocking
       hopes         show the most that each card can still score, and by which doors
       swap          secretly take another card: once a round, not on your last knock
-      story         tell this round again, knock by knock
+      story         tell this round again, with your swap unless the screen is shared
       look          show the rumor and the open doors
       card          show your secret card
       board         show the cards on the notice board

@@ -15,12 +15,20 @@ claim never uses Game.hand_of except [
   screen.imagined,
   screen.suspicions,
   screen.secret_card,
+  screen.swap_report,
   screen.round_end,
 ]
 
 // The same goes for whether a player has swapped, and for making a swap, even in a copy of the
 // game.
-claim never uses Game.swapped_from except [screen.doors, screen.round_end, play.swap_in_private]
+claim never uses Game.swapped_from except [
+  screen.doors,
+  screen.swap_report,
+  screen.round_end,
+  play.swap_in_private,
+]
+
+claim never uses Game.knocks_before_swap except [screen.swap_report]
 claim never uses Game.swap except [play.swap_in_private]
 
 // A card also shows in the door that a gossip would pick for it, and in the totals of a copy of the
@@ -28,9 +36,12 @@ claim never uses Game.swap except [play.swap_in_private]
 claim never uses Game.gossip_door except [play.gossip_turn]
 claim never uses Game.knock except [play.human_turn, play.gossip_turn]
 
-// The doors and `try` use the card of whoever is to knock, so they're never shown for a gossip.
+// The doors, `try` and the story use the card of whoever is to knock, so they're never shown for a
+// gossip.
 claim before screen.doors(game) { game.is_human_turn() }
 claim before screen.imagined(game, _) { game.is_human_turn() }
+claim before screen.story(game) { game.is_human_turn() }
+claim never uses screen.swap_report except [screen.story]
 
 // The cards are turned over only after the last door, and until then no gossip's card is shown.
 claim before screen.round_end(game) { game.round.route.size == 6 }

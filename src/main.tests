@@ -764,3 +764,64 @@ test "at any other question, `story` is a line like any other" with scenarios {
   expect printed == run_game("Ann Bob --seed 3", input: script.replace("?", "nonsense")).stdout
   expect printed.ends_with("next rumor.\n{asking("Ann")}{goodbye}")
 }
+
+test "my swap is told at the point where I made it, and later knocks come after it" with scenarios {
+  said = replies("Ann --rounds 1 --seed 3", "1\nswap\ne\nstory\n6\n  STORY \n7\n")
+  expect said[2] == "{story_opening}{knocks_1_4}Ann swaps card D for card E.\n"
+  expect said[4] == """
+    {said[2]}Ann tells Vera, who moves it to the victim's home:
+      The miller's cousin hugged the baker in the bakery three times.
+    Mrs. Prattle tells Hal, who halves the number, rounding up:
+      The miller's cousin hugged the baker in the bakery twice.
+
+    """
+  expect said[5].contains("\nScores: Ann 7, Mrs. Prattle 7\n")
+}
+
+test "a swap before the first knock follows the opening sentence" with scenarios {
+  said = replies("Ann --gossips 2 --rounds 1 --seed 3", "swap\nA\nstory\n2\nstory\n3\n")
+  expect said[1] == "{story_opening}Ann swaps card D for card A.\n"
+  expect said[3] == """
+    {said[1]}Ann tells Sid, who swaps the two people:
+      The baker chased the miller at the forge three times.
+    Mrs. Prattle tells Opal, who swears to the opposite deed:
+      The baker hugged the miller at the forge three times.
+    Old Tattle tells Nell, who moves it to the next place:
+      The baker hugged the miller at the manor three times.
+
+    """
+}
+
+test "the story has no tries, refusals or kept cards, and I may still swap after it"
+    with scenarios {
+  input = "story 2\n1\n1\ntry 2 3\nswap\nstory\n\nswap\nd\nstory\nswap\nb\nswap\nstory\n"
+  said = replies("Ann --seed 3", input)
+  expect said[0] == "That's neither a door nor a command. Type help to see them.\n"
+  expect said[4].contains("{question}{kept}") and said[5].contains(kept)
+  expect said[6] == story_opening + knocks_1_4
+  expect said[7].contains(swapped) and said[8].contains(once_only)
+  expect said[9..] == ["{story_opening}{knocks_1_4}Ann swaps card D for card B.\n", goodbye]
+}
+
+test "each round starts a new story" with scenarios {
+  input = "1\nswap\ne\n6\n7\nstory\nstory\nswap\nf\nstory\nquit\n"
+  said = replies("Ann --rounds 2 --seed 3", input)
+  story = """
+    The story so far:
+      The vicar bit the smith at the mill twice.
+    Mrs. Prattle tells Mabel, who blames the mayor:
+      The mayor bit the smith at the mill twice.
+
+    """
+  expect said[3].contains("Press Enter for the next rumor.\n\n=== Round 2 of 2 ===\n")
+  expect said[4] == story
+  expect said[6..] == ["{story}Ann swaps card E for card F.\n", goodbye]
+}
+
+test "on a shared screen, the story needs no name and tells of nobody's swap" with scenarios {
+  input = "Ann\n\nBob\n\nswap\nAnn\nA\n\nstory\n1\nswap\nBob\nB\n\n4\nstory\n"
+  said = replies("Ann Bob --seed 3", input)
+  expect said[0].contains(swapped) and said[3].contains(swapped)
+  expect said[1] == story_opening
+  expect said[5..] == [story_opening + knocks_1_4.replace("Mrs. Prattle", "Bob"), goodbye]
+}

@@ -201,9 +201,21 @@ pub fn retelling(game: Game) -> Text {
 }
 
 pub fn story(game: Game) -> Text {
-  var text = "The story so far:\n  {game.round.deal.opening.sentence()}"
-  for knock in 0..game.round.route.size { text += "\n{knock_report(game, knock)}" }
+  var text = "The story so far:\n  {game.round.deal.opening.sentence()}{swap_report(game, 0)}"
+  for knock in 0..game.round.route.size {
+    text += "\n{knock_report(game, knock)}{swap_report(game, knock + 1)}"
+  }
+
   text
+}
+
+// A further line, if the player whose turn it is swapped after just that many knocks. On a shared
+// screen there's none, since it would tell everyone of the swap and the card.
+fn swap_report(game: Game, knocks: Size) -> Text {
+  seat = game.round.seat_to_knock()
+  if game.is_screen_shared() or game.knocks_before_swap(seat) != knocks { return "" }
+  dealt = game.swapped_from(seat) else panic("a swap changes the card")
+  "\n{game.players[seat].name} swaps card {letter(dealt)} for card {letter(game.hand_of(seat))}."
 }
 
 table hedge(percent: Int) -> Str {
