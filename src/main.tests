@@ -825,3 +825,50 @@ test "on a shared screen, the story needs no name and tells of nobody's swap" wi
   expect said[1] == story_opening
   expect said[5..] == [story_opening + knocks_1_4.replace("Mrs. Prattle", "Bob"), goodbye]
 }
+
+// Checks each story against what its round had printed until then. Returns the transcript as it
+// would be if nobody had asked.
+fn check_and_remove_stories(transcript: Str, is_screen_shared: Bool) -> Text {
+  lines = transcript.lines()
+  var rest = "", story = List<Text>(), held = "", at = 0
+  while at < lines.size {
+    line = lines[at]
+    if line == "The story so far:" {
+      expect lines[at + 1..at + 1 + story.size].join("\n") == story.join("\n")
+      expect lines[at + 1 + story.size] == lines[at - 1]  // The same player is asked again.
+      at += story.size + 2
+      continue
+    }
+
+    if line == "The rumor begins:" { story = [lines[at + 1]] }
+    if line.contains(" tells ") { story += [line, lines[at + 1]] }
+    if line.cut_text(" holds card ") is (_, some(card)) { held = card[..1] }
+    if line == "You've swapped." and not is_screen_shared {
+      taken = lines[at + 2].trim_prefix("Card ")[..1]
+      story.push("Ann swaps card {held} for card {taken}.")
+    }
+
+    rest += "{line}\n"
+    at += 1
+  }
+
+  rest
+}
+
+test "at any table, each story repeats what its round has reported, and changes nothing else"
+    with scenarios {
+  set_time_limit(120s)
+  (people, gossips) = each((1, 1), (1, 2), (2, 0), (2, 1), (3, 0))
+  seed = each(0..2)
+  names = ["Ann", "Bob", "Cy"].first_items(people).map(name => Text(name))
+  scripts = write_scripts(seating.arrange(names, gossips, :dozy), 4, seed)
+  expect not scripts.swaps.is_empty()
+
+  // The story is asked for before every swap and every knock.
+  input = scripts.swapping.replace("swap\n", "story\nswap\n").replace("look\n", "look\nstory\n")
+  arguments = "{names.join(" ")} --gossips {gossips} --easy --rounds 4 --seed {seed}"
+  with_stories = run_game(arguments, input: input).stdout
+  expect with_stories.count("\nThe story so far:\n") == input.count("story\n")
+  expect check_and_remove_stories(with_stories, is_screen_shared: people > 1)
+    == run_game(arguments, input: scripts.swapping).stdout
+}

@@ -41,6 +41,11 @@ expect_count 1 ' holds card '
 expect_count 100003 '^Type a letter to swap'
 expect_count 1 "^You've swapped"
 
+# The longest story there is, with five knocks and a swap, is told as often as it's asked for.
+{ printf '1\n6\n7\n\nswap\nF\n1\n2\n'; yes story | head -n 100000; } | "$PROGRAM" Ann --seed 3 > out
+expect_count 100000 '^Ann swaps card E for card F'
+expect_count 100001 '^Mrs. Prattle tells Rosie'
+
 # Input that can't be read, such as a folder, is an error and not a goodbye.
 status=0
 "$PROGRAM" < . > out 2>&1 || status=$?
