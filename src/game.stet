@@ -24,6 +24,11 @@ pub type Game {
   claim @hands.size == @players.size and @totals.size == @players.size
   claim @dealt.size == @players.size and @dealt.all_distinct(card => card)
   claim every seat, player in @players { player.mind is :human or @hands[seat] == @dealt[seat] }
+  claim @swap_moments.size == @players.size
+  claim every seat, moment in @swap_moments { (moment is none) == (@hands[seat] == @dealt[seat]) }
+  claim every moment in @swap_moments {
+    if moment is some(knocks) { knocks <= @round.route.size }
+  }
   claim 1 <= @round_number <= @round_count
   claim @round.first_seat == (@round_number - 1) % @round.player_count
 
@@ -101,6 +106,7 @@ pub fn Game.knock(edit self, neighbor: Neighbor) {
   claim succeeds == (not (old @round).is_over() and (old @round).open_doors().has(neighbor))
   claim if succeeds { @round.route == old @round.route + [neighbor] }
   claim @hands == old @hands and @dealt == old @dealt and identical(@round.deal, old @round.deal)
+  claim @swap_moments == old @swap_moments
   claim @players == old @players
     and @round_number == old @round_number
     and @round_count == old @round_count
@@ -137,9 +143,15 @@ pub fn Game.swap(edit self, card: CardIndex) -> Bool {
   claim @hands == (old @hands).with_item_at(@round.seat_to_knock(), card)
   claim result == (card != (old @hands)[@round.seat_to_knock()])
   claim @may_swap() == not result
+  claim @swap_moments
+    == if result {
+      (old @swap_moments).with_item_at(@round.seat_to_knock(), @round.route.size)
+    } else {
+      old @swap_moments
+    }
 
   // The round, the scores and what later rounds will deal all stay as they were.
-  claim identical(self, Game { ..old self, hands: @hands })
+  claim identical(self, Game { ..old self, hands: @hands, swap_moments: @swap_moments })
 
   seat = @round.seat_to_knock()
   if card == @hands[seat] { return false }
@@ -153,22 +165,31 @@ pub fn Game.gossip_door(self, wits: Wits) -> Neighbor {
   gossip.choose_door(@round, @hands[@round.seat_to_knock()], wits)
 }
 
-// Two games that differ only in who holds which card, in who has swapped, and in what later rounds
-// will deal.
+// Two games that differ only in who holds which card, in who has swapped and when, and in what
+// later rounds will deal.
 pub spec fn look_alike(a: Game, b: Game) -> Bool {
-  identical(a, Game { ..b, dealt: a.dealt, hands: a.hands, rng: a.rng })
+  identical(a, Game {
+    ..b,
+    dealt: a.dealt,
+    hands: a.hands,
+    swap_moments: a.swap_moments,
+    rng: a.rng,
+  })
 }
 
-// The seat was dealt the same card in both games, and holds the same one now.
+// The seat was dealt the same card in both games, and has made the same swap or none.
 pub spec fn same_secrets(a: Game, b: Game, seat: Size) -> Bool {
-  a.dealt.get(seat) == b.dealt.get(seat) and a.hands.get(seat) == b.hands.get(seat)
+  a.dealt.get(seat) == b.dealt.get(seat)
+    and a.hands.get(seat) == b.hands.get(seat)
+    and a.swap_moments.get(seat) == b.swap_moments.get(seat)
 }
 
-// All that differs is the card of the player whose turn it is.
+// All that differs is the card of the player whose turn it is, and when they took it.
 pub spec fn differs_by_own_card(a: Game, b: Game) -> Bool {
-  identical(a, Game { ..b, hands: a.hands }) and every seat in 0..b.players.size {
-    seat == b.round.seat_to_knock() or same_secrets(a, b, seat)
-  }
+  identical(a, Game { ..b, hands: a.hands, swap_moments: a.swap_moments })
+    and every seat in 0..b.players.size {
+      seat == b.round.seat_to_knock() or same_secrets(a, b, seat)
+    }
 }
 
 pub proof fn rivals_never_bar_a_swap(a: Game, b: Game) {

@@ -94,6 +94,9 @@ fn human_turn(edit game: Game, edit input: io.Reader) {
 
   claim before swap_in_private(_, _) { last command.parse returned some(:swap) }
 
+  // And nothing but a swap uses up the swap.
+  claim before swap_in_private(now, _) { Game.swap called or identical(now, old game) }
+
   // The doors can take a search of every route, so they're kept until a swap may change them.
   var doors = screen.doors(game)
   Console.print(doors)

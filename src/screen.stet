@@ -3,7 +3,7 @@ import unicode
 import ./deal { CardIndex, route_length }
 import ./game { Game, Player, has_two_people, look_alike, same_secrets }
 import ./hopes
-import ./neighbors { Neighbor, follow }
+import ./neighbors { Neighbor, follow, passed_along }
 import ./round { Refusal, Round }
 import ./rumor { Rumor }
 import ./score { Part }
@@ -186,6 +186,8 @@ pub fn refusal(reason: Refusal, neighbor: Neighbor) -> Text {
 
 // The round's first knock is number 0.
 fn knock_report(game: Game, knock: Size) -> Text {
+  claim result.bytes == knock_in_words(game, knock)
+
   neighbor = game.round.route[knock]
   player = game.players[game.round.seat_at(knock)]
   told = follow(game.round.deal.opening, game.round.route[..knock + 1])
@@ -196,13 +198,23 @@ fn knock_report(game: Game, knock: Size) -> Text {
 pub fn retelling(game: Game) -> Text {
   require not game.round.route.is_empty()
   claim result.ends_with(game.round.rumor().sentence())
+  claim result.bytes == knock_in_words(game, game.round.route.size - 1)
 
   knock_report(game, game.round.route.size - 1)
 }
 
 pub fn story(game: Game) -> Text {
+  claim result.bytes == story_in_words(game, game.round.route.size)
+
+  // No knock is left out.
+  claim every knock in 0..game.round.route.size {
+    result.bytes.contains(knock_in_words(game, knock))
+  }
+
   var text = "The story so far:\n  {game.round.deal.opening.sentence()}{swap_report(game, 0)}"
   for knock in 0..game.round.route.size {
+    invariant text.bytes == story_in_words(game, knock)
+
     text += "\n{knock_report(game, knock)}{swap_report(game, knock + 1)}"
   }
 
@@ -212,10 +224,59 @@ pub fn story(game: Game) -> Text {
 // A further line, if the player whose turn it is swapped after just that many knocks. On a shared
 // screen there's none, since it would tell everyone of the swap and the card.
 fn swap_report(game: Game, knocks: Size) -> Text {
+  claim result.bytes == swap_in_words(game, knocks)
+
   seat = game.round.seat_to_knock()
   if game.is_screen_shared() or game.knocks_before_swap(seat) != knocks { return "" }
   dealt = game.swapped_from(seat) else panic("a swap changes the card")
   "\n{game.players[seat].name} swaps card {letter(dealt)} for card {letter(game.hand_of(seat))}."
+}
+
+// What the story should say of the round, as far as that many knocks.
+spec fn story_in_words(game: Game, knocks: Int) -> [u8] {
+  if knocks <= 0 {
+    return "The story so far:\n  {game.round.deal.opening.sentence()}".bytes
+      + swap_in_words(game, 0)
+  }
+
+  story_in_words(game, knocks - 1)
+    + ['\n']
+    + knock_in_words(game, knocks - 1)
+    + swap_in_words(game, knocks)
+}
+
+spec fn knock_in_words(game: Game, knock: Int) -> [u8] {
+  door = game.round.route.get(knock) else return []
+  teller = game.players[(game.round.first_seat + knock) % game.players.size]
+  told = passed_along(game.round.deal.opening, game.round.route[..knock + 1])
+  "{teller.name} tells {door.title}, who {door.habit}:\n  {told.sentence()}".bytes
+}
+
+spec fn swap_in_words(game: Game, knocks: Int) -> [u8] {
+  me = game.round.seat_to_knock()
+  dealt = game.swapped_from(me) else return []
+  if has_two_people(game.players) or game.knocks_before_swap(me) != knocks { return [] }
+  "\n{game.players[me].name} swaps card {letter(dealt)} for card {letter(game.hand_of(me))}.".bytes
+}
+
+// The story is the same whatever the others hold and whether or not they've swapped. On a shared
+// screen, that goes for me too.
+pub proof fn a_story_shows_no_other_card(a: Game, b: Game) {
+  require look_alike(a, b)
+  require has_two_people(a.players) or same_secrets(a, b, a.round.seat_to_knock())
+
+  claim story(a) == story(b)
+
+  stories_agree(a, b, a.round.route.size)
+}
+
+proof fn stories_agree(a: Game, b: Game, knocks: Int) {
+  require look_alike(a, b)
+  require has_two_people(a.players) or same_secrets(a, b, a.round.seat_to_knock())
+
+  claim story_in_words(a, knocks) == story_in_words(b, knocks)
+
+  if knocks > 0 { stories_agree(a, b, knocks - 1) }
 }
 
 table hedge(percent: Int) -> Str {
