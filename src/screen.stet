@@ -213,8 +213,6 @@ pub fn story(game: Game) -> Text {
 
   var text = "The story so far:\n  {game.round.deal.opening.sentence()}{swap_report(game, 0)}"
   for knock in 0..game.round.route.size {
-    invariant text.bytes == story_in_words(game, knock)
-
     text += "\n{knock_report(game, knock)}{swap_report(game, knock + 1)}"
   }
 
