@@ -44,13 +44,17 @@ takes a knock:
   two players may end up with one card, and then both score it in full. If you're the only person,
   the doors say when your card can't come true and you may still swap.
 
+If you lose track, `story` tells the round again: the opening sentence, and then each knock, with
+who made it and what the rumor became. If you're the only person, it shows where you swapped, too.
+It takes no knock.
+
 `--rounds` takes any number from 1, but only a multiple of the number of players gives everyone the
 last knock equally often.
 
 When two or three people share the screen, type your name to see or swap your card, and press Enter
 to scroll it away. That stops accidents, but not cheats: anyone can scroll back to a card or type
 another person's name. Everyone sees a `try`, too, and that you typed `swap`, but not whether you
-went on to take a card.
+went on to take a card. So there, `story` leaves out everyone's swaps, even your own.
 
 ## How sure it is
 
@@ -67,7 +71,13 @@ Proved, of the rules:
 - Turns go round the table, one knock each, so every player gets as many in a round. A person's turn
   goes to the keyboard, and a gossip's to a gossip. The first knock moves on by a seat each round.
 - A round that's played to its end prints all six retellings, each ending in a sentence that has all
-  five parts. Their order, the order of the words, and who's said to tell whom are only tested.
+  five parts. Their order, and the order of the words in a sentence, are only tested.
+- The story is the opening sentence and then every knock of this round, in order, each in the two
+  lines that reported it: who knocked, at whose door, and the sentence that it led to. A lone
+  player's swap comes just where they made it, and there's nothing else. That typing `story` prints
+  it, and the cards' letters, are only tested.
+- Nothing that's typed on a turn changes the game but a knock or a swap. So after `story` it's still
+  the same player's knock, and they may swap just as before.
 - The last knock adds to each total the points for that player's own card, as given above, and no
   other knock scores. A card that comes true outscores every other card.
 - `hopes` finds, for each card, a way to finish the round that scores just what it says. No way
@@ -85,10 +95,10 @@ Proved, of the rules:
 Proved, of the secret cards:
 - A gossip picks an open door. It would pick the same one, and mutter the same words, whatever cards
   its rivals held, and whether or not they had swapped.
-- The doors and `try` are shown only on a person's turn, and read the same whatever cards the others
-  hold. That the card and the points in them are printed rightly is only tested.
-- The screen counts as shared just when two or more people play. Then the doors and `try` read the
-  same whatever cards anyone holds, and whoever has swapped.
+- The doors, `try` and the story are shown only on a person's turn, and read the same whatever cards
+  the others hold. That the card and the points in them are printed rightly is only tested.
+- The screen counts as shared just when two or more people play. Then the doors, `try` and the story
+  read the same whatever cards anyone holds, and whoever has swapped.
 - Whether a player may swap doesn't depend on their rivals' cards or swaps, and the `hopes` list is
   made without sight of anyone's card.
 - On a shared screen, `swap` doesn't look at whether the player has swapped until they've typed
@@ -106,10 +116,10 @@ Proved, of the secret cards:
 - A seed that the players didn't choose is drawn at random from at least 2^59. That main, which
   holds it, doesn't give it away until the game has ended is only tested.
 - Outside src/game.stet, the only code that can read a secret card is the code for the doors, `try`,
-  a player's own card, the muttering and the end of a round. Only the doors, `swap` and the end of a
-  round can tell who has swapped. Even in a copy of the game, only a turn can knock and only `swap`
-  can swap, each just once, and only a gossip's turn can ask which door a card would pick. Inside
-  that file there are no such limits.
+  a player's own card, the story's swap line, the muttering and the end of a round. Only the doors,
+  `swap`, that line and the end of a round can tell who has swapped. Even in a copy of the game,
+  only a turn can knock and only `swap` can swap, each just once, and only a gossip's turn can ask
+  which door a card would pick. Inside that file there are no such limits.
 
 These proofs are about calls that return, so they don't rule out a panic or a hang. Nor do they hide
 what a player can work out: a gossip's knocks and guesses say something about its own card, and
@@ -120,4 +130,5 @@ Only tested:
 - That a gossip plays for its own card, plans and guesses well, and mutters its honest guess.
 - Reading the command line and what's typed, and the wording of all that's printed. A referee
   (src/referee.tests) checks whole transcripts at all seven mixes of people and gossips, and with
-  swaps at the five that have a person.
+  swaps at the five that have a person. At those five, each story is checked against what its round
+  had printed, and the rest of the transcript against the same game with no stories.
