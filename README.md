@@ -58,77 +58,78 @@ went on to take a card. So there, `story` leaves out everyone's swaps, even your
 
 ## How sure it is
 
+The proofs cover the rules, and who may see a card. The keyboard and the screen are mostly only
+tested: that what you type is understood and acted on, and that the right words, letters and numbers
+are printed. So where a rule below allows a knock or a swap, it's only tested that typing it works.
+The proofs don't rule out a crash or a hang, either.
+
 Proved, of the rules:
-- Each neighbor changes every sentence just as their habit and `help` say, and changes nothing else.
-  The proof is against src/habits.stet, which restates those words. That the screen and `help` use
-  the same words is only tested.
-- In no sentence of a round is anybody their own victim.
-- Every card dealt is exactly the ending of some route through six different doors of its street.
-  No two cards on the board are the same, and no two players are dealt the same one.
-- No neighbor hears a rumor twice. A knock is accepted just when the round isn't over and the
+- Each neighbor changes every sentence just as their habit says, and changes nothing else. The proof
+  is against src/habits.stet, which restates what `help` and the list of doors say.
+- Nobody is ever their own victim.
+- Every card on the board can come true at the start, by some route through six different doors. No
+  two cards are the same, and no two players are dealt the same one.
+- No neighbor hears a rumor twice. The rules allow a knock just when the round isn't over, and the
   neighbor is on the street and hasn't heard. A refused knock changes nothing.
-- A person knocks only at the door that their last command was read as.
+- Your knock goes only to the door that your command was understood to name.
 - Turns go round the table, one knock each, so every player gets as many in a round. A person's turn
   goes to the keyboard, and a gossip's to a gossip. The first knock moves on by a seat each round.
-- A round that's played to its end prints all six retellings, each ending in a sentence that has all
-  five parts. Their order, and the order of the words in a sentence, are only tested.
-- The story is the opening sentence and then every knock of this round, in order, each in the two
-  lines that reported it: who knocked, at whose door, and the sentence that it led to. A lone
-  player's swap comes just where they made it, and there's nothing else. That typing `story` prints
-  it, and the cards' letters, are only tested.
-- Nothing that's typed on a turn changes the game but a knock or a swap. So after `story` it's still
-  the same player's knock, and they may swap just as before.
-- The last knock adds to each total the points for that player's own card, as given above, and no
-  other knock scores. A card that comes true outscores every other card.
-- `hopes` finds, for each card, a way to finish the round that scores just what it says. No way
-  scores more, and of those that score the same it has the lowest first door, then the lowest
-  second, and so on. Printing the points and the doors' numbers under each card is only tested.
-- A player may swap just when they're a person, haven't swapped this round and have another knock to
-  come. They get the card that their answer was read as, and keeping their own doesn't use up the
-  swap. Nothing else changes: not the turn, a rival's card, the scores or the random numbers that
-  later rounds are dealt from. That those rounds are dealt the same is only tested.
-- The hint to swap is made just when one person plays, they may swap, and no route ends in their
-  card. Its words, and that the doors end with it, are only tested.
-- The verdict comes only after the last door of the last round, and the leaders are just those with
-  the highest total. Printing the scores and the winners' names is only tested.
+- A finished round has printed all six retellings, each with all five parts of its sentence. Their
+  order is only tested.
+- The story has the opening sentence and then every knock of this round, in order, in the two lines
+  that reported it. It has nothing else but a line for your swap, if you're the only person. That
+  this line is there, and in the right place, is only tested.
+- Only a knock or a swap changes the game on your turn. So after `story` it's still your knock, and
+  you may swap just as before.
+- After the sixth knock, each player scores the points for their own card, as given above. No other
+  knock scores. A card that comes true outscores every other card.
+- `hopes` finds the most that a card can still score, and a route that scores it. Of equally good
+  routes, it takes the one with the lowest first door, then the lowest second, and so on.
+- The rules allow a swap just when you're a person, haven't swapped this round and aren't on your
+  last knock. You get the card that your answer was understood to name, and keeping your own doesn't
+  use up the swap. A swap doesn't change the turn, a rival's card or the scores. That it doesn't
+  change later deals is only tested.
+- The hint to swap is made just when you're the only person, you may swap, and your card can't come
+  true.
+- Nobody is named the winner before the last door of the last round, and the winners are just those
+  with the highest total.
 
 Proved, of the secret cards:
 - A gossip picks an open door. It would pick the same one, and mutter the same words, whatever cards
   its rivals held, and whether or not they had swapped.
-- The doors, `try` and the story are shown only on a person's turn, and read the same whatever cards
-  the others hold. That the card and the points in them are printed rightly is only tested.
-- The screen counts as shared just when two or more people play. Then the doors, `try` and the story
-  read the same whatever cards anyone holds, and whoever has swapped.
-- Whether a player may swap doesn't depend on their rivals' cards or swaps, and the `hopes` list is
-  made without sight of anyone's card.
-- On a shared screen, `swap` doesn't look at whether the player has swapped until they've typed
-  their name, and unless the game is left there, it ends with 100 blank lines. That all the rest of
-  the transcript is the same with or without a swap, until the last door, is only tested.
-- On a shared screen, until the last door, a card is shown only when its holder has been prompted
-  and the latest line typed is their name. No two players' names compare as the same. Which
-  spellings count as a name, the prompt's words, and that each card is scrolled away are only
-  tested.
-- A wrong answer to that prompt costs nothing: the name is still accepted, and it's still the same
-  player's knock. Only a line that's read as `quit`, or input that ends or can't be read, leaves the
-  game there.
-- `card` shows the sentence on the card of the player whose turn it is, and reads no other. Its
-  letter is only tested. No gossip's card is shown before the last door.
-- A seed that the players didn't choose is drawn at random from at least 2^59. That main, which
-  holds it, doesn't give it away until the game has ended is only tested.
-- Outside src/game.stet, the only code that can read a secret card is the code for the doors, `try`,
-  a player's own card, the story's swap line, the muttering and the end of a round. Only the doors,
-  `swap`, that line and the end of a round can tell who has swapped. Even in a copy of the game,
-  only a turn can knock and only `swap` can swap, each just once, and only a gossip's turn can ask
-  which door a card would pick. Inside that file there are no such limits.
+- A gossip's card isn't turned over before the last door. That a gossip never names it in its
+  muttering is only tested.
+- The list of doors, `try` and the story are shown only on a person's turn, and read the same
+  whatever cards the others hold. The `hopes` list is made without sight of anyone's card.
+- `card` shows only the card of the player whose turn it is.
+- Whether you may swap doesn't depend on your rivals' cards or swaps.
+- Outside src/game.stet, which keeps the cards, a card can be read only for the list of doors,
+  `try`, showing you your own card, the story's swap line, the muttering and the end of a round. Who
+  has swapped can be read only for the list of doors, `swap`, the swap line and the end of a round.
+  Nor can that code peek by playing ahead in a copy of the game.
+- A seed that you didn't choose is drawn at random from at least 2^59, too many to try them all.
+  That it stays secret until the game has ended is only tested.
 
-These proofs are about calls that return, so they don't rule out a panic or a hang. Nor do they hide
-what a player can work out: a gossip's knocks and guesses say something about its own card, and
-whoever chooses a `--seed` can look up its cards.
+Proved, whenever two or more people share the screen:
+- The list of doors, `try` and the story read the same whatever cards anyone holds, and whoever has
+  swapped.
+- Until the last door, your card is shown only straight after you've been asked for your name and a
+  line has been accepted as your name. That your name is accepted and other lines aren't, and that
+  the card is then scrolled away, are only tested.
+- A wrong answer there costs nothing: you may try again, and it's still the same player's knock.
+  Only `quit`, or input that ends or can't be read, leaves the game.
+- `swap` doesn't look at whether you've swapped until your name has been accepted. Unless you leave
+  the game there, it ends with 100 blank lines. That nothing else shows whether you swapped, until
+  the last door, is only tested.
 
-Only tested:
+No proof hides what a player can work out: a gossip's knocks and guesses say something about its own
+card, and whoever chooses a `--seed` can look up its cards.
+
+Also only tested:
 - That dealing finishes, and that any seat may get any card.
 - That a gossip plays for its own card, plans and guesses well, and mutters its honest guess.
-- Reading the command line and what's typed, and the wording of all that's printed. A referee
-  (src/referee.tests) checks whole transcripts at all seven mixes of people and gossips, and with
-  swaps at the five that have a person. At those five, each story is checked against what its round
-  had printed, and the rest of the transcript against the same game with no stories.
+- Reading the command line.
+
+A referee (src/referee.tests) checks whole games from what they print, at all seven mixes of people
+and gossips, and with swaps at the five that have a person. At those five, each story is checked
+against what its round had printed, and the rest of the game against the same one with no stories.
