@@ -4,6 +4,7 @@ import ./deal { Card, CardIndex, Deal, card_count }
 import ./gossip { Wits }
 import ./neighbors { Neighbor }
 import ./round { Round }
+import ./rumor { Rumor }
 import ./score
 
 pub type Mind = human | gossip(Wits)
@@ -162,7 +163,42 @@ pub fn Game.swap(edit self, card: CardIndex) -> Bool {
 
 // Where a gossip would knock, if it had the current turn.
 pub fn Game.gossip_door(self, wits: Wits) -> Neighbor {
+  claim if wits is :sharp and @has_sure_door() { @is_sure_door(result) }
+
   gossip.choose_door(@round, @hands[@round.seat_to_knock()], wits)
+}
+
+spec fn Game.has_sure_door(self) -> Bool {
+  any door in @round.deal.street { @is_sure_door(door) }
+}
+
+// It's the game's last knock, and this open door wins the game for whoever makes it, however the
+// other cards were dealt.
+spec fn Game.is_sure_door(self, door: Neighbor) -> Bool {
+  @round_number == @round_count
+    and @round.route.size == 5
+    and @round.deal.street.has(door)
+    and not @round.route.has(door)
+    and every hands: List<CardIndex> {
+      if @might_have_dealt(hands) { @wins_alone(hands, door.retell(@round.rumor())) }
+    }
+}
+
+// Each seat has a different card, and the player whose turn it is has their own.
+spec fn Game.might_have_dealt(self, hands: [CardIndex]) -> Bool {
+  hands.size == @players.size
+    and hands.all_distinct(card => card)
+    and hands[@round.seat_to_knock()] == @hands[@round.seat_to_knock()]
+}
+
+// With those cards, that ending leaves the player whose turn it is alone with the highest total.
+spec fn Game.wins_alone(self, hands: [CardIndex], ending: Rumor) -> Bool {
+  me = @round.seat_to_knock()
+  hands.size == @players.size and every rival in 0..@players.size {
+    rival == me
+      or @totals[rival] + score.points(@round.deal.cards[hands[rival]].aim, ending)
+        < @totals[me] + score.points(@round.deal.cards[hands[me]].aim, ending)
+  }
 }
 
 // Two games that differ only in who holds which card, in who has swapped and when, and in what

@@ -110,3 +110,47 @@ test "a gossip may never swap" {
   players = ["a", "b"].map(name => Player { name, mind: :gossip(:sharp) })
   expect not Game.new(players, 1, 0).may_swap()
 }
+
+// The game's last knock, after five at random. Earlier rounds have left the totals close.
+fn at_last_knock(player_count: PlayerCount, seed: Int) -> Game {
+  var game = new_game(player_count, 1 + seed.floor_mod(3), seed), rng = random.new(seed)
+  loop {
+    for door in rng.sample(game.round.deal.street, 5) { game.knock(door) }
+    if game.round_number == game.round_count { break }
+    game.knock(game.round.open_doors()[0])
+    game.start_next_round()
+  }
+
+  Game { ..game, totals: List.filled_by(player_count, _ => rng.between(8, 11)) }
+}
+
+// The doors that win the game outright for whoever knocks, found by playing out every deal.
+fn winning_doors(game: Game) -> List<Neighbor> {
+  me = game.round.seat_to_knock()
+  var deals: List<List<CardIndex>> = [[]]
+  for _ in game.players {
+    deals = deals.flat_map(hands => List.filled_by(6, card => hands + [CardIndex(card)]))
+  }
+
+  deals.retain(hands => Set.of(hands).size == hands.size and hands[me] == game.hands[me])
+  game.round.open_doors().filter(door => deals.all(hands => {
+    var played = Game { ..game, dealt: hands, hands }
+    played.knock(door)
+    played.leaders() == [me]
+  }))
+}
+
+test "a sharp gossip never passes up a door that wins the game at every deal" {
+  set_time_limit(120s)
+  player_count = each(2, 3)
+  var chances = 0
+  for seed in 0..200 {
+    game = at_last_knock(player_count, seed)
+    winning = winning_doors(game)
+    if winning.is_empty() { continue }
+    expect winning.has(game.gossip_door(:sharp))
+    chances += 1
+  }
+
+  expect chances >= 20
+}
