@@ -13,7 +13,8 @@
 3. My card can come true: some route from the opening sentence ends in exactly its sentence.
 4. My score depends only on which parts of the final sentence match my card.
 5. The gossips don't cheat: nothing that they do or say comes from seeing my card, and they knock by
-   the same rules.
+   the same rules. They choose the same door whatever cards their rivals hold this round, and
+   whether or not they've swapped. The totals of earlier rounds are public.
 6. I get to read every retelling in full.
 7. I get as many knocks in a round as anyone else.
 8. Until the last door, I'm shown no player's card but my own, and no other person is shown mine.
@@ -29,6 +30,7 @@
 14. The story has every knock of this round, in order, with the player who made it and the sentence
     that it led to.
 15. Asking for the story changes nothing: it's still my knock, and I may swap just as before.
+16. On the game's last knock, a sharp gossip takes a sure door whenever there is one.
 
 ## Other rules
 - Two or three play, and the rumor stops at the sixth of nine doors.
@@ -54,10 +56,15 @@
   so everyone has the last knock as often, but any number of rounds is accepted. People sit before
   gossips.
 - Players with the same highest total share the win.
-- A sharp gossip knocks for its lead over its rivals, so it may give up a point to cost them more.
-  It says aloud the deal that it thinks likeliest, so it never suspects a rival of holding its own
-  card, or two rivals of holding the same one, even though a swap can make that so. That's a fair
-  clue to its own card, and `help` says so.
+- A sharp gossip knocks for its lead in the round, so it may give up a point to cost its rivals
+  more. If any door is sure, it chooses in that way among the sure doors only. Nothing else makes a
+  gossip mind the totals, and an easy gossip never does.
+- A door is sure if, on the sixth knock of the last round, it leaves the gossip alone with the
+  highest total, however the other five cards might have been dealt to its rivals. The gossip
+  doesn't reckon with swaps, so a swap may still foil it.
+- A sharp gossip says aloud the deal that it thinks likeliest, so it never suspects a rival of
+  holding its own card, or two rivals of holding the same one, even though a swap can make that so.
+  That's a fair clue to its own card, and `help` says so.
 - When people share a screen, each is asked for their name at the start of a round, and for `card`
   and `swap`. The whole line is compared as two players' names are. Any other line gets a one-line
   reminder, except `quit`, which leaves unless it's that person's name.

@@ -21,6 +21,10 @@ sixth door, you score a point for each of the five parts that matches your card,
 do. The highest total after the last round wins. Gossips plan to the last door, and work out your
 card from your knocks, so it can pay to bluff.
 
+On the game's last knock, a sharp gossip takes a *sure* door if there is one. That's a door that
+leaves it alone with the highest total, however the other cards might have been dealt. It doesn't
+reckon with swaps, so a swap may still foil it. Gossips are sharp unless you ask for `--easy`.
+
 ## Playing
 
 Build it with `stet build`, and then:
@@ -93,10 +97,12 @@ Proved, of the rules:
   true.
 - Nobody is named the winner before the last door of the last round, and the winners are just those
   with the highest total.
+- On the game's last knock, a sharp gossip takes a sure door whenever there is one. Which of several
+  it takes is only tested. Nothing else makes a gossip mind the totals, or which round it is.
 
 Proved, of the secret cards:
 - A gossip picks an open door. It would pick the same one, and mutter the same words, whatever cards
-  its rivals held, and whether or not they had swapped.
+  its rivals held this round, and whether or not they had swapped in it.
 - A gossip's card isn't turned over before the last door. That a gossip never names it in its
   muttering is only tested.
 - The list of doors, `try` and the story are shown only on a person's turn, and read the same

@@ -1,10 +1,9 @@
 // A whole game: the players, their secret cards and their scores, over several rounds.
 import random { Rng }
 import ./deal { Card, CardIndex, Deal, card_count }
-import ./gossip { Wits }
+import ./gossip { Standings, Wits }
 import ./neighbors { Neighbor }
 import ./round { Round }
-import ./rumor { Rumor }
 import ./score
 
 pub type Mind = human | gossip(Wits)
@@ -165,7 +164,8 @@ pub fn Game.swap(edit self, card: CardIndex) -> Bool {
 pub fn Game.gossip_door(self, wits: Wits) -> Neighbor {
   claim if wits is :sharp and @has_sure_door() { @is_sure_door(result) }
 
-  gossip.choose_door(@round, @hands[@round.seat_to_knock()], wits)
+  standings = Standings { totals: @totals, is_last_round: @round_number == @round_count }
+  gossip.choose_door(@round, standings, @hands[@round.seat_to_knock()], wits)
 }
 
 spec fn Game.has_sure_door(self) -> Bool {
@@ -179,26 +179,7 @@ spec fn Game.is_sure_door(self, door: Neighbor) -> Bool {
     and @round.route.size == 5
     and @round.deal.street.has(door)
     and not @round.route.has(door)
-    and every hands: List<CardIndex> {
-      if @might_have_dealt(hands) { @wins_alone(hands, door.retell(@round.rumor())) }
-    }
-}
-
-// Each seat has a different card, and the player whose turn it is has their own.
-spec fn Game.might_have_dealt(self, hands: [CardIndex]) -> Bool {
-  hands.size == @players.size
-    and hands.all_distinct(card => card)
-    and hands[@round.seat_to_knock()] == @hands[@round.seat_to_knock()]
-}
-
-// With those cards, that ending leaves the player whose turn it is alone with the highest total.
-spec fn Game.wins_alone(self, hands: [CardIndex], ending: Rumor) -> Bool {
-  me = @round.seat_to_knock()
-  hands.size == @players.size and every rival in 0..@players.size {
-    rival == me
-      or @totals[rival] + score.points(@round.deal.cards[hands[rival]].aim, ending)
-        < @totals[me] + score.points(@round.deal.cards[hands[me]].aim, ending)
-  }
+    and gossip.wins_at_every_deal(@round, @totals, @hands[@round.seat_to_knock()], door)
 }
 
 // Two games that differ only in who holds which card, in who has swapped and when, and in what
@@ -236,10 +217,21 @@ pub proof fn rivals_never_bar_a_swap(a: Game, b: Game) {
 
 // Give the rivals other cards, or change what later rounds will deal, and a gossip does the same.
 pub proof fn gossips_never_peek(a: Game, b: Game, wits: Wits) {
-  require identical(a.round, b.round)
+  require look_alike(a, b)
   require a.hands[a.round.seat_to_knock()] == b.hands[b.round.seat_to_knock()]
 
   claim a.gossip_door(wits) == b.gossip_door(wits)
+}
+
+// Unless it's sharp and has a sure door, a gossip goes by the round and its own card alone.
+pub proof fn only_a_sure_door_changes_a_knock(a: Game, b: Game, wits: Wits) {
+  require identical(a.round, b.round)
+  require a.hands[a.round.seat_to_knock()] == b.hands[b.round.seat_to_knock()]
+  require wits is :dozy or not (a.has_sure_door() or b.has_sure_door())
+
+  claim if a.gossip_door(wits) returns door {
+    if b.gossip_door(wits) returns other { door == other }
+  }
 }
 
 pub fn Game.is_over(self) -> Bool { @round.is_over() and @round_number == @round_count }

@@ -154,3 +154,17 @@ test "a sharp gossip never passes up a door that wins the game at every deal" {
 
   expect chances >= 20
 }
+
+test "a rival's swap can foil a sure door, since the gossip doesn't reckon with it" {
+  players = [
+    Player { name: "Ann", mind: :human },
+    Player { name: "Mrs. Prattle", mind: :gossip(:sharp) },
+  ]
+  var game = Game.new(players, 1, 58)
+  expect game.swap(game.hand_of(1))
+  for door in [Neighbor.colin, :mabel, :gus, :sid, :dot] { game.knock(door) }
+
+  expect game.gossip_door(:sharp) == :rosie
+  game.knock(:rosie)
+  expect game.totals == [3, 3]
+}

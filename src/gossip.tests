@@ -1,6 +1,7 @@
 import random
 import ./deal { Deal }
-import ./score
+
+const first_of_many = Standings { totals: [0, 0], is_last_round: false }
 
 test "a dozy gossip with the last knock takes a door that makes its card come true" (seed: Int) {
   var rng = random.new(seed)
@@ -8,7 +9,7 @@ test "a dozy gossip with the last knock takes a door that makes its card come tr
   card = round.deal.cards[0]
   for door in card.route[..5] { round.knock(door) }
 
-  expect choose_door(round, 0, :dozy).retell(round.rumor()) == card.aim
+  expect choose_door(round, first_of_many, 0, :dozy).retell(round.rumor()) == card.aim
 }
 
 // A gossip's margin over 40 rounds against a player who always grabs the most points at once.
@@ -21,7 +22,7 @@ fn margin_over_grabber(wits: Wits) -> Int {
     aims = hands.map(card => round.deal.cards[card].aim)
     while not round.is_over() {
       door = if round.seat_to_knock() == 0 {
-        choose_door(round, hands[0], wits)
+        choose_door(round, first_of_many, hands[0], wits)
       } else {
         round.open_doors().max_by(door => score.points(aims[1], door.retell(round.rumor())))
           else panic("no doors")
@@ -41,4 +42,37 @@ test "a sharp gossip beats a hasty player, by more than a dozy one does" {
   sharp = margin_over_grabber(:sharp)
   dozy = margin_over_grabber(:dozy)
   expect sharp >= 40 and sharp > dozy
+}
+
+// Both cases come up: doors that aren't sure are passed over, and several sure ones are weighed.
+test "a sharp gossip weighs the sure doors, or else all, and takes the first of the best" {
+  set_time_limit(120s)
+  player_count = each(2, 3)
+  var turned_aside = 0, weighed = 0
+  for seed in 0..25 {
+    var rng = random.new(seed)
+    var round = Round.new(Deal.new(edit rng), player_count, first_seat: 0)
+    for door in rng.sample(round.deal.street, 5) { round.knock(door) }
+
+    // The last seat knocks, and is from 2 points behind its rivals to 4 ahead.
+    possible = suspicion.theories(round, player_count - 1, own_card: 0)
+    ranked = round.open_doors().sorted_by(door => -promise(round, door, possible))
+    for own_total in 1..=7 {
+      totals = List.filled(player_count - 1, 3) + [own_total]
+      sure = ranked.filter(door => possible.all(theory => {
+        aims = theory.cards.map(card => round.deal.cards[card].aim)
+        points = aims.map(aim => score.points(aim, door.retell(round.rumor())))
+        points[..player_count - 1].all(theirs => 3 + theirs < own_total + points[player_count - 1])
+      }))
+
+      chosen = choose_door(round, Standings { totals, is_last_round: true }, 0, :sharp)
+      expect chosen == (sure.first() else ranked[0])
+      if chosen != ranked[0] { turned_aside += 1 }
+      if sure.size > 1 and chosen != round.open_doors().first_where(door => sure.has(door)) {
+        weighed += 1
+      }
+    }
+  }
+
+  expect turned_aside > 0 and weighed > 0
 }

@@ -718,6 +718,8 @@ test "at any table, swaps are scored, and change nothing that a rival sees or a 
   seated = players.map(player => player.name[..])
   expect_fair_game(swapping, seated, 4, seed, scripts.swaps)
   expect_fair_game(keeping, seated, 4, seed)
+
+  // Swaps change the totals, which in these games never turns a gossip to another sure door.
   expect knocks_and_mutters(swapping) == knocks_and_mutters(keeping)
   if people > 1 {
     expect left_in_view(swapping) == left_in_view(keeping)
