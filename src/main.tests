@@ -916,3 +916,17 @@ test "with a round still to come, a sharp gossip knocks for its lead" with scena
     "\nScores: Ann 4, Mrs. Prattle 4\n\nPress Enter for the next rumor.\n{goodbye}"
   )
 }
+
+const bluff_advice = """
+  card can come true. Gossips guess your card from your knocks, so bluff.
+  A gossip never names its own card when it guesses aloud, so take that as a clue.
+  """
+
+const easy_advice = "card can come true. Easy gossips mind their own cards, and never guess yours."
+
+test "in an easy game, `help` says that gossips never guess, and the rest as usual" with scenarios {
+  usual = replies("--seed 3", "help\nquit\n")[0]
+  expect usual.contains("every\n{bluff_advice}\nOnly people swap")
+  expect replies("--easy --seed 3", "help\nquit\n")
+    == [usual.replace(bluff_advice, easy_advice), goodbye]
+}
