@@ -930,3 +930,19 @@ test "in an easy game, `help` says that gossips never guess, and the rest as usu
   expect replies("--easy --seed 3", "help\nquit\n")
     == [usual.replace(bluff_advice, easy_advice), goodbye]
 }
+
+test "at any table, what `help` says of the gossips' guessing is what they go on to do"
+    with scenarios {
+  (people, gossips) =
+    each(("Ann", 1), ("Ann", 2), ("Ann Bob", 0), ("Ann Bob", 1), ("Ann Bob Cy", 0))
+  arguments = "{people} --gossips {gossips} --rounds 1 --seed 3{each("", " --easy")}"
+  input = curious_input(1).replace("board\n", "help\n")
+  printed = run_game(arguments, input: input).stdout
+  helps = printed.count("On your turn, type:")
+  expect helps > 0 and printed.contains("\nScores: ")
+
+  // With no gossips at all, `help` is the usual one.
+  never_guess = gossips > 0 and not printed.contains(" mutters, ")
+  (right, wrong) = if never_guess { (easy_advice, "bluff") } else { (bluff_advice, "never guess") }
+  expect printed.count("\n{right}\n") == helps and not printed.contains(wrong)
+}
