@@ -65,6 +65,8 @@
 - A sharp gossip says aloud the deal that it thinks likeliest, so it never suspects a rival of
   holding its own card, or two rivals of holding the same one, even though a swap can make that so.
   That's a fair clue to its own card, and `help` says so.
+- When an easy gossip is at the table, `help` says that easy gossips never guess, in place of that
+  clue and the advice to bluff. With no gossips, it's the usual `help`, even with `--easy`.
 - When people share a screen, each is asked for their name at the start of a round, and for `card`
   and `swap`. The whole line is compared as two players' names are. Any other line gets a one-line
   reminder, except `quit`, which leaves unless it's that person's name.

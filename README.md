@@ -18,18 +18,19 @@ gets it wrong in one known way. Players take turns choosing who hears it next:
 
 Six possible endings are pinned to the notice board, and each player secretly holds one. After the
 sixth door, you score a point for each of the five parts that matches your card, or 7 if they all
-do. The highest total after the last round wins. Gossips plan to the last door, and work out your
-card from your knocks, so it can pay to bluff.
+do. The highest total after the last round wins. Sharp gossips plan to the last door, and work
+out your card from your knocks, so it can pay to bluff. With `--easy`, they mind their own cards
+instead, and never guess yours.
 
 On the game's last knock, a sharp gossip takes a *sure* door if there is one. That's a door that
 leaves it alone with the highest total, however the other cards might have been dealt. It doesn't
-reckon with swaps, so a swap may still foil it. Gossips are sharp unless you ask for `--easy`.
+reckon with swaps, so a swap may still foil it.
 
 ## Playing
 
 Build it with `stet build`, and then:
 
-    tmp/main                      # you against one gossip
+    tmp/main                      # you against one sharp gossip
     tmp/main --easy               # against a gossip who doesn't try to thwart you
     tmp/main Ann --gossips 2      # against two
     tmp/main Ann Bob --rounds 2   # two people at one keyboard

@@ -1,4 +1,5 @@
 // The rules of the game, in the player's words.
+import ./game { Player }
 import ./rumor { Deed, Place, Villager }
 
 pub const introduction = """
@@ -8,7 +9,18 @@ pub const introduction = """
   Type help on your turn for the details.
   """
 
-pub fn rules() -> Text {
+fn advice(players: [Player]) -> Str {
+  if players.any(player => player.mind is :gossip(:dozy)) {
+    return "Easy gossips mind their own cards, and never guess yours."
+  }
+
+  """
+    Gossips guess your card from your knocks, so bluff.
+    A gossip never names its own card when it guesses aloud, so take that as a clue.
+    """
+}
+
+pub fn rules(players: [Player]) -> Text {
   places = Place.all.map(place => place.name).join(", ")
   homes = Villager.all.map(villager => "{villager.name}/{villager.home.name}").join(", ")
   """
@@ -16,8 +28,7 @@ pub fn rules() -> Text {
     neighbor has retold it, each part that matches your card is worth 1 point, and
     a word-for-word match is worth 7. The baker's cousin doesn't match the baker.
     Each player is dealt a different card from the notice board, and at first every
-    card can come true. Gossips guess your card from your knocks, so bluff.
-    A gossip never names its own card when it guesses aloud, so take that as a clue.
+    card can come true. {advice(players)}
     Only people swap cards, and gossips aren't told. You may take a card that a rival
     holds, so two players may end up with one card. Then both score it in full.
 

@@ -121,7 +121,7 @@ fn human_turn(edit game: Game, edit input: io.Reader) {
         if game.is_screen_shared() { Console.print(doors) }
       }
       some(:board) => Console.print(screen.board(game.round))
-      some(:help) => Console.print(help.rules())
+      some(:help) => Console.print(help.rules(game.players))
       some(:quit) => fail Abandoned {}
       some(:knock(neighbor)) => {
         game.knock(neighbor) catch reason {
