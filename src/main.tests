@@ -946,3 +946,11 @@ test "at any table, what `help` says of the gossips' guessing is what they go on
   (right, wrong) = if never_guess { (easy_advice, "bluff") } else { (bluff_advice, "never guess") }
   expect printed.count("\n{right}\n") == helps and not printed.contains(wrong)
 }
+
+test "`--help` says that a seed needs the same number of players" with scenarios {
+  outcome = run_game("--help")
+  expect outcome.exit_code == 0
+  expect outcome.stdout.contains(
+    "\n  --seed N     deal the same game again, to the same number of players\n"
+  )
+}
