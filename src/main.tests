@@ -954,3 +954,26 @@ test "`--help` says that a seed needs the same number of players" with scenarios
     "\n  --seed N     deal the same game again, to the same number of players\n"
   )
 }
+
+// Each round's notice board and opening sentence, and then the card that each seat held.
+fn deals(arguments: Str, seed: Int) -> List<Text> {
+  printed = run_game("{arguments} --easy --rounds 2 --seed {seed}", input: curious_input(2)).stdout
+  printed.split_text("=== Round ").list()[1..].map(round => {
+    (_, some(revealed)) = round.cut_text("the whole village knows it:") else panic("the round ends")
+    (cards, _) = revealed.cut_text("\nScores: ")
+    hands = cards.lines().filter_map(line => line.cut_text(" holds card ").1)
+    "{round.cut_text("--- Knock").0}{hands.join(" ")}"
+  })
+}
+
+test "a seed deals the same game to the same number of players, whoever they are" (seed: Int)
+    with scenarios {
+  set_time_limit(120s)
+  (watched, others) = each(
+    ("--watch", "Ann,Ann Bob"),
+    ("--watch --gossips 3", "Ann --gossips 2,Ann Bob --gossips 1,Ann Bob Cy"),
+  )
+  dealt = deals(watched, seed)
+  expect dealt.size == 2
+  for table in others.split(',') { expect deals(table, seed) == dealt }
+}
