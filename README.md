@@ -38,7 +38,7 @@ Build it with `stet build`, and then:
 
 On your turn, type a door's number or a neighbor's name. `try 4 1 7` shows what those doors would do
 without knocking. There are also `look`, `card`, `board`, `help` and `quit`. A game ends by printing
-the `--seed` that deals it again, unless you gave one.
+its `--seed`, unless you gave one. That deals the same game again, to the same number of players.
 
 Your rivals' knocks can leave your card with no way to come true. Two commands help, and neither
 takes a knock:
@@ -133,7 +133,7 @@ No proof hides what a player can work out: a gossip's knocks and guesses say som
 card, and whoever chooses a `--seed` can look up its cards.
 
 Also only tested:
-- That dealing finishes, and that any seat may get any card.
+- That dealing finishes, that any seat may get any card, and that a seed deals the same game again.
 - That a gossip plays for its own card, plans and guesses well, and mutters its honest guess.
 - Reading the command line.
 

@@ -86,7 +86,7 @@ data Options {
   easy: Bool,             // play against dozy gossips, who don't try to thwart you
   watch: Bool,            // let the gossips play by themselves
   rounds: RoundCount?,    // how many rumors to spread (default: two for each player)
-  seed: Int?,             // deal the same game again
+  seed: Int?,             // deal the same game again, to the same number of players
 } where not watch or names.is_empty(), "--watch takes no names"
 
 Options is cli.Cli { names as "NAME" }
