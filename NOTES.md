@@ -78,5 +78,7 @@
   printed after Ctrl-C, or if the players gave it themselves.
 - Names can't be blank or have control characters, and must differ by more than case. Invisible
   characters count for nothing, but letters that only look alike are different.
+- In every name, `i` pairs with `I`, since the game can't know its language. So a dotted `İ` or a
+  dotless `ı` must be typed as the prompt shows it, and `Işık` and `IŞIK` are different names.
 - `quit` or the end of input abandons the game with no winner, and exits with 0. A bad command line
   exits with 2, input that can't be read with 1, lost output with 101 and a closed pipe with 141.

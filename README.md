@@ -61,6 +61,10 @@ to scroll it away. That stops accidents, but not cheats: anyone can scroll back 
 another person's name. Everyone sees a `try`, too, and that you typed `swap`, but not whether you
 went on to take a card. So there, `story` leaves out everyone's swaps, even your own.
 
+Case doesn't matter in a name, with one limit. The game can't know a name's language, so `i` pairs
+with `I`, and a Turkish dotted `İ` or dotless `ı` must be typed as the prompt shows it. So İpek can
+type `İPEK` but not `ipek`, and `Işık` and `IŞIK` are two different players.
+
 ## How sure it is
 
 The proofs cover the rules, and who may see a card. The keyboard and the screen are mostly only

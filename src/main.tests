@@ -356,6 +356,12 @@ test "a name that's typed to hide a card doesn't show the next one" with scenari
     == CommandResult { stdout: "{greeting}{mary_ann}{zoe}{goodbye}" }
 }
 
+test "a dotted İ has to be typed as the prompt shows it" with scenarios {
+  expect run_game("İpek Bob --seed 3", input: "ipek\nİPEK\nquit\n") == CommandResult {
+    stdout: "{greeting}{asking("İpek", 1)}İpek {card_d}Press Enter to hide it.\n{goodbye}",
+  }
+}
+
 test "`quit` is a name only at the prompt of a person called Quit" with scenarios {
   expect run_game("Quit Bob --seed 3", input: "quit\n\nquit\nBob\n") == CommandResult {
     stdout: "{greeting}{asking("Quit")}Quit {card_d}{hidden}{asking("Bob")}{goodbye}",

@@ -25,6 +25,11 @@ expect is_name_of(person("Zoë"), " ZOE\u{308}\t")
 expect not is_name_of(person("Zoë"), "Zoe")
 expect not is_name_of(person("Mary Ann"), "MaryAnn")
 
+// In every name `i` pairs with `I`, though Turkish pairs it with `İ`, and `I` with `ı`.
+expect seated(["Işık", "IŞIK"]) == ["Işık", "IŞIK"]
+expect is_name_of(person("Işık"), "işık") and is_name_of(person("Işık"), "IŞıK")
+expect not is_name_of(person("Işık"), "ışık") and not is_name_of(person("İpek"), "Ipek")
+
 // A byte that isn't text doesn't pass for the character that would be printed in its place.
 expect not is_name_of(person("Z\u{fffd}"), ['Z', 0xff])
 
