@@ -70,8 +70,9 @@
 - When people share a screen, each is asked for their name at the start of a round, and for `card`
   and `swap`. The whole line is compared as two players' names are. Any other line gets a one-line
   reminder, except `quit`, which leaves unless it's that person's name.
-- On a shared screen, Enter scrolls a card or a swap away by blank lines, and doors and `try` show
-  no points. A line answers only one prompt.
+- On a shared screen, Enter scrolls a card or a swap away by 100 blank lines, so rules 8 and 12 need
+  a window no taller than that. Doors and `try` show no points there. A line answers only one
+  prompt.
 - The game keeps to whole lines, and doesn't clear the terminal. So it doesn't stop anyone from
   scrolling back to a card or typing another person's name. Everyone sees a `try`, as `help` warns.
 - The seed gives away every card, so it's printed last, when the game is over or abandoned. It isn't

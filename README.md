@@ -61,6 +61,9 @@ to scroll it away. That stops accidents, but not cheats: anyone can scroll back 
 another person's name. Everyone sees a `try`, too, and that you typed `swap`, but not whether you
 went on to take a card. So there, `story` leaves out everyone's swaps, even your own.
 
+If you share a screen, use a window no taller than 100 lines. A card is hidden only by the 100 blank
+lines that scroll it away, so a taller window may still show it on the next person's turn.
+
 Case doesn't matter in a name, with one limit. The game can't know a name's language, so `i` pairs
 with `I`, and a Turkish dotted `İ` or dotless `ı` must be typed as the prompt shows it. So İpek can
 type `İPEK` but not `ipek`, and `Işık` and `IŞIK` are two different players.

@@ -11,7 +11,7 @@ import ./seating
 // A player quit, or the input ended.
 pub type Abandoned {}
 
-// Enough blank lines to scroll a secret off a tall terminal.
+// These blank lines scroll a secret away, in a window that's no taller. README.md warns of that.
 const lines_to_hide = 100
 
 pub fn run(edit game: Game) {
