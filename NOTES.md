@@ -1,11 +1,7 @@
 # Notes
 
 ## Open questions about the spec
-- Should people who share a screen have a private way to see their swap in the story? The ticket
-  asks for a line such as `Ann swaps card D for card E.`, but there everyone would read it, which
-  breaks rules 8, 9 and 12. So on a shared screen the story has the knocks and nobody's swap. It
-  could instead ask for my name and scroll away, as `card` does, but it would have to do that every
-  time, or the asking would give the swap away.
+None.
 
 ## Rules that must always hold
 1. A neighbor always changes the same sentence in the same way, as their habit says.
@@ -49,7 +45,8 @@
   has no blank lines, headings, mutters, tries or refused knocks. It's a command only at the turn's
   prompt, which doesn't list it, and it works on my last knock too.
 - When I'm the only person, the story has a line for my swap, at the point where I made it. Keeping
-  my card gets no line. On a shared screen, the story is the same for everyone and needs no name.
+  my card gets no line. On a shared screen, the story has nobody's swap and asks for no name, since
+  `card` already shows what I hold.
 - Each round has a new street, drawn from fourteen neighbors: three who change the people, and two
   each for the deed, the place and the number.
 - The first knock moves on by a seat each round. By default there are two rounds for each player,

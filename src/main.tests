@@ -834,6 +834,24 @@ test "on a shared screen, the story needs no name and tells of nobody's swap" wi
   expect said[5..] == [story_opening + knocks_1_4.replace("Mrs. Prattle", "Bob"), goodbye]
 }
 
+test "on a shared screen, my swap stays out of the story on my turn and on my rival's"
+    with scenarios {
+  input = "Ann\n\nBob\n\nswap\nAnn\nC\n\nstory\n1\nstory\n2\nstory\nquit\n"
+  said = replies("Ann Bob --seed 3", input)
+  expect said[0].contains(swapped) and said[1] == story_opening
+  expect said[3] == """
+    {story_opening}Ann tells Cuthbert, who blames the culprit's cousin:
+      The miller's cousin chased the baker at the forge three times.
+
+    """
+  story = """
+    {said[3]}Bob tells Sid, who swaps the two people:
+      The baker chased the miller's cousin at the forge three times.
+
+    """
+  expect said[5..] == [story, goodbye]
+}
+
 // Checks each story against what its round had printed until then. Returns the transcript as it
 // would be if nobody had asked.
 fn check_and_remove_stories(transcript: Str, is_screen_shared: Bool) -> Text {
