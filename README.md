@@ -53,8 +53,9 @@ If you lose track, `story` tells the round again: the opening sentence, and then
 who made it and what the rumor became. If you're the only person, it shows where you swapped, too.
 It takes no knock.
 
-`--rounds` takes any number from 1, but only a multiple of the number of players gives everyone the
-last knock equally often.
+A game has two rounds for each player. `--rounds` takes any number from 1, but only a multiple of
+the number of players gives everyone the last knock equally often. Players with the same highest
+total share the win.
 
 When two or three people share the screen, type your name to see or swap your card, and press Enter
 to scroll it away. That stops accidents, but not cheats: anyone can scroll back to a card or type
