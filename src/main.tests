@@ -1,6 +1,13 @@
 // These tests run the real main on a simulated machine.
 import random
 import server/scenarios { CommandResult, becomes_true, run_command, start_command }
+import ./end_to_end/transcript {
+  asking, goodbye, greeting, hidden, kept, name_prompt, name_reminder, not_a_command, once_only,
+  press_to_hide, question, swapped, too_late, which_door,
+}
+import ./end_to_end/seed_3 {
+  card_a, card_b, card_d, card_e, hopes_after_1_4, hopes_at_start, listing,
+}
 import ./game { Player }
 import ./neighbors { Neighbor }
 import ./referee { Swap, expect_fair_game }
@@ -59,7 +66,6 @@ test "the reveal explains each score, and a tie is shared" with scenarios {
     """)
 }
 
-// With seed 3, the street is Cuthbert, Sid, Gus, Opal, Colin, Vera, Nell, Thea and Hal.
 test "a person plays a round against a gossip" with scenarios {
   outcome = run_game("--rounds 1 --seed 3", input: "5\nhal\r\n4")
   expect outcome.exit_code == 0
@@ -88,7 +94,7 @@ test "mistakes and questions are answered, and don't use up a turn" with scenari
   expect printed.contains("Colin has heard it already")
   expect printed.contains("Cuthbert has heard it already")
   expect printed.contains("Dot doesn't live on this street.")
-  expect printed.count("That's neither a door nor a command.") == 2
+  expect printed.count(not_a_command) == 2
   expect printed.contains("On your turn, type:")
   expect printed.count("The cards on the notice board:") == 2
   expect printed.count("--- Knock") == 6
@@ -97,13 +103,13 @@ test "mistakes and questions are answered, and don't use up a turn" with scenari
 
 test "quitting, or the end of input, leaves politely and reveals nothing" with scenarios {
   outcome = run_game("--seed 3", input: each("", "quit\n5\n", "5\n"))
-  expect outcome.exit_code == 0 and outcome.stdout.ends_with("Goodbye.\n")
+  expect outcome.exit_code == 0 and outcome.stdout.ends_with(goodbye)
   expect not outcome.stdout.contains("holds card")
 }
 
 test "a player can quit between rounds" with scenarios {
   printed = run_game("--seed 3", input: "5\nhal\n4\nquit\n").stdout
-  expect printed.ends_with("next rumor.\nThe rumor dies on the doorstep. Goodbye.\n")
+  expect printed.ends_with("next rumor.\n{goodbye}")
 }
 
 test "a question is printed before the game waits for its answer" with scenarios {
@@ -150,24 +156,18 @@ test "people who share a screen see their cards in private" with scenarios {
   expect_every_retelling(printed, 3)
 
   (during_play, _) = printed.cut_text("By the last doorstep, the whole")
-  hiding = "Press Enter to hide it.\n" + "\n".repeat(100)
-  expect during_play.count(
-    "looked away.\nAnn holds card D:\n  The goat's cousin hugged the miller in the barn six times.\n{hiding}"
-  ) == 1
-  expect during_play.count(
-    "looked away.\nBob holds card E:\n  The baker hugged the miller's cousin in the church twice.\n{hiding}"
-  ) == 2
+  expect during_play.count("looked away.\nAnn {card_d}{hidden}") == 1
+  expect during_play.count("looked away.\nBob {card_e}{hidden}") == 2
   expect during_play.count("holds card") == 3
   for giveaway in ["Card ", "Pts", "worth"] { expect not during_play.contains(giveaway) }
 }
 
 test "a person who plays alone sees their card at once" with scenarios {
-  expect run_game("--seed 3", input: "card\n").stdout.contains("quit)\nNewcomer holds card D:\n")
+  expect run_game("--seed 3", input: "card\n").stdout.contains("{which_door}Newcomer {card_d}")
 
   printed = run_game("Ann --seed 3", input: "card\nquit\n").stdout
-  prompt = "Ann, which door? (a number, try, hopes, swap, card, board, help or quit)\n"
   expect printed.starts_with("{greeting}\n=== Round 1 of 4 ===\n")
-  expect printed.ends_with("{prompt}Ann {card_d}{prompt}{goodbye}")
+  expect printed.ends_with("Ann{which_door}Ann {card_d}Ann{which_door}{goodbye}")
 }
 
 // Asks every question before it tries each door in turn, which gets through any game.
@@ -195,13 +195,11 @@ test "at any table of several people, each sees their card in private in every r
     for at, line in lines {
       (name, some(_)) = line.cut_text(" holds card ") else continue
       expect name != "Mrs. Prattle"
-      asked_at = lines[..at].find_last_where(earlier => {
-        earlier != "Type {name} to see the card, or quit to leave."
-      }) else panic("something is printed before a card")
+      asked_at = lines[..at].find_last_where(earlier => earlier != name_reminder(name))
+        else panic("something is printed before a card")
 
-      expect lines[asked_at] == "{name}, type your name when the others have looked away."
-      expect lines[at + 2] == "Press Enter to hide it."
-      expect lines[at + 3..at + 103].all(blank => blank.is_empty())
+      expect lines[asked_at] == name_prompt(name)
+      expect lines[at + 2..at + 103].join("\n") + "\n" == hidden
     }
   }
 }
@@ -209,10 +207,10 @@ test "at any table of several people, each sees their card in private in every r
 test "a card isn't shown until its holder answers, nor hidden until they've read it"
     with scenarios {
   waiting = run_game("Ann Bob --seed 3", input: each("", "quit\n")).stdout
-  expect waiting.ends_with("looked away.\nThe rumor dies on the doorstep. Goodbye.\n")
+  expect waiting.ends_with("looked away.\n{goodbye}")
 
   reading = run_game("Ann Bob --seed 3", input: "Ann\n").stdout
-  expect reading.ends_with("Press Enter to hide it.\nThe rumor dies on the doorstep. Goodbye.\n")
+  expect reading.ends_with("{press_to_hide}{goodbye}")
 }
 
 test "every kind of table plays a whole game by the rules" with scenarios {
@@ -305,18 +303,6 @@ test "whatever is asked, no number long enough to be a seed comes before the las
   }
 }
 
-// The pieces of a shared screen's transcript, with the first two cards that seed 3 deals.
-const greeting = "BY THE LAST DOORSTEP\n{help.introduction}\n"
-const card_d = "holds card D:\n  The goat's cousin hugged the miller in the barn six times.\n"
-const card_e = "holds card E:\n  The baker hugged the miller's cousin in the church twice.\n"
-const hidden = "Press Enter to hide it.\n" + "\n".repeat(100)
-const goodbye = "The rumor dies on the doorstep. Goodbye.\n"
-
-fn asking(name: Str, wrong_answers: Size = 0) -> Text {
-  "\n{name}, type your name when the others have looked away.\n"
-    + "Type {name} to see the card, or quit to leave.\n".repeat(wrong_answers)
-}
-
 test "one Enter too many doesn't show the next person's card" with scenarios {
   expect run_game("Ann Bob --seed 3", input: "Ann\n\n\n") == CommandResult {
     stdout: "{greeting}{asking("Ann")}Ann {card_d}{hidden}{asking("Bob", 1)}{goodbye}",
@@ -341,24 +327,22 @@ test "`card` asks for the name too, and a door that's typed there is no knock" w
   expect printed.starts_with(
     "{greeting}{asking("Ann")}Ann {card_d}{hidden}{asking("Bob")}Bob {card_e}{hidden}\n=== Round 1"
   )
-  expect printed.contains("help or quit)\n{asking("Ann", 2)}Ann {card_d}{hidden}Rumor:  ")
+  expect printed.contains("{which_door}{asking("Ann", 2)}Ann {card_d}{hidden}Rumor:  ")
   expect printed.count(" tells ") == 1 and printed.contains("\nAnn tells Cuthbert, ")
-  expect printed.ends_with(
-    "Bob, which door? (a number, try, hopes, swap, card, board, help or quit)\n{goodbye}"
-  )
+  expect printed.ends_with("Bob{which_door}{goodbye}")
 }
 
 test "a name that's typed to hide a card doesn't show the next one" with scenarios {
   input = "Mary\nmary ann\nZoë\n\nZOË\n"
   mary_ann = "{asking("Mary Ann", 1)}Mary Ann {card_d}{hidden}"
-  zoe = "{asking("Zoë", 1)}Zoë {card_e}Press Enter to hide it.\n"
+  zoe = "{asking("Zoë", 1)}Zoë {card_e}{press_to_hide}"
   expect run_game("'Mary Ann' Zoë --gossips 1 --seed 3", input: input)
     == CommandResult { stdout: "{greeting}{mary_ann}{zoe}{goodbye}" }
 }
 
 test "a dotted İ has to be typed as the prompt shows it" with scenarios {
   expect run_game("İpek Bob --seed 3", input: "ipek\nİPEK\nquit\n") == CommandResult {
-    stdout: "{greeting}{asking("İpek", 1)}İpek {card_d}Press Enter to hide it.\n{goodbye}",
+    stdout: "{greeting}{asking("İpek", 1)}İpek {card_d}{press_to_hide}{goodbye}",
   }
 }
 
@@ -409,8 +393,7 @@ test "whatever is typed on a shared screen, a card follows its holder's name and
 
     holder = none
     asked = ["Ann", "Bob", "Cy"].first_where(name => {
-      line == "{name}, type your name when the others have looked away."
-        or line == "Type {name} to see the card, or quit to leave."
+      line == name_prompt(name) or line == name_reminder(name)
     })
 
     if asked is some(name) {
@@ -418,7 +401,7 @@ test "whatever is typed on a shared screen, a card follows its holder's name and
         expect lines[at + 1].starts_with("{name} holds card ")
         holder = name
       } else {
-        expect lines[at + 1] == "Type {name} to see the card, or quit to leave."
+        expect lines[at + 1] == name_reminder(name)
       }
     }
 
@@ -453,7 +436,7 @@ fn replies(arguments: Str, input: Str) -> List<Text> {
 
   var found = List<Text>()
   for line in outcome.stdout.lines() {
-    if line.ends_with(", which door? (a number, try, hopes, swap, card, board, help or quit)") {
+    if "{line}\n".ends_with(which_door) {
       found.push("")
     } else if not found.is_empty() {
       found[found.size - 1] += "{line}\n"
@@ -462,39 +445,6 @@ fn replies(arguments: Str, input: Str) -> List<Text> {
 
   found
 }
-
-const first_board: List<Text> = [
-  "  A  The baker hugged the goat at the manor five times.",
-  "  B  The baker's cousin kissed the miller at the mill twice.",
-  "  C  The miller's cousin bit the goat in the church six times.",
-  "  D  The goat's cousin hugged the miller in the barn six times.",
-  "  E  The baker hugged the miller's cousin in the church twice.",
-  "  F  The baker bit the miller at the forge three times.",
-]
-
-// The `hopes` list in seed 3's first round, with each card's second line.
-fn listing(bests: [Str]) -> Text {
-  "What each card can still score:\n"
-    + List.filled_by(6, card => "{first_board[card]}\n     At best {bests[card]}.\n").join("")
-}
-
-const hopes_at_start = listing([
-  "7 points, by 2 3 4 7 9 8",
-  "7 points, by 2 1 5 4 6 9",
-  "7 points, by 1 5 6 3 7 8",
-  "7 points, by 3 4 6 2 1 8",
-  "7 points, by 1 4 6 2 7 9",
-  "7 points, by 2 5 6 7 8 9",
-])
-
-const hopes_after_1_4 = listing([
-  "4 points, by 2 3 7 8",
-  "2 points, by 2 5 6 9",
-  "4 points, by 6 3 7 8",
-  "3 points, by 2 3 6 8",
-  "7 points, by 6 2 7 9",
-  "3 points, by 2 3 8 9",
-])
 
 test "`hopes` lists what each card can still score, and takes no knock" with scenarios {
   said = replies("Ann --seed 3", "hopes\n1\nHOPES\n2\nhopes\nswap\nquit\n")
@@ -515,14 +465,6 @@ test "`hopes` needs no name on a shared screen" with scenarios {
   expect replies("Ann Bob --seed 3", "Ann\n\nBob\n\n1\n4\nhopes\n")[2..]
     == [hopes_after_1_4, goodbye]
 }
-
-const card_a = "holds card A:\n  The baker hugged the goat at the manor five times.\n"
-const card_b = "holds card B:\n  The baker's cousin kissed the miller at the mill twice.\n"
-const question = "Type a letter to swap, or press Enter to keep your card.\n"
-const swapped = "{question}You've swapped.\n"
-const kept = "{question}You keep your card.\n"
-const once_only = "You've swapped once this round already.\n"
-const too_late = "It's too late to swap on your last knock.\n"
 
 test "after a swap the new card is mine, for the doors, `try`, `card` and the score"
     with scenarios {
@@ -560,7 +502,7 @@ test "Enter or my own letter keeps my card and my swap, and other answers repeat
     with scenarios {
   input = "swap c\nhopes a\n1\nswap\n\nswap\nd\nswap\nG\nAB\n3\ncard\n b \nlook\nswap\nquit\n"
   said = replies("Ann --seed 3", input)
-  expect said[0] == "That's neither a door nor a command. Type help to see them.\n"
+  expect said[0] == not_a_command
   expect said[1] == said[0]
 
   (_, some(doors_with_d)) = said[2].cut_text("Knock 3 of 6: Ann ---\n") else panic("Ann knocks")
@@ -804,7 +746,7 @@ test "the story has no tries, refusals or kept cards, and I may still swap after
     with scenarios {
   input = "story 2\n1\n1\ntry 2 3\nswap\nstory\n\nswap\nd\nstory\nswap\nb\nswap\nstory\n"
   said = replies("Ann --seed 3", input)
-  expect said[0] == "That's neither a door nor a command. Type help to see them.\n"
+  expect said[0] == not_a_command
   expect said[4].contains("{question}{kept}") and said[5].contains(kept)
   expect said[6] == story_opening + knocks_1_4
   expect said[7].contains(swapped) and said[8].contains(once_only)
