@@ -8,6 +8,7 @@ import ./end_to_end/transcript {
 import ./end_to_end/seed_3 {
   card_a, card_b, card_d, card_e, hopes_after_1_4, hopes_at_start, listing,
 }
+import ./end_to_end/tables { Table, shared_screens, tables_with_a_person, tables_with_one_person }
 import ./game { Player }
 import ./neighbors { Neighbor }
 import ./referee { Swap, expect_fair_game }
@@ -137,7 +138,7 @@ test "try composes habits by the rules of the round, and knocks at no door" with
 test "three dozy gossips play two rounds each, and voice no suspicions" with scenarios {
   printed = run_game("--watch --gossips 3 --easy --seed 1").stdout
   expect printed.contains("=== Round 6 of 6 ===") and not printed.contains("mutters")
-  for name in ["Mrs. Prattle", "Old Tattle", "Miss Natter"] {
+  for name in Table.three_gossips.names() {
     expect printed.count("{name} tells ") == 12
     expect printed.count("Knock 6 of 6: {name}") == 2
   }
@@ -180,8 +181,8 @@ fn curious_input(round_count: Int) -> Text {
 
 test "at any table of several people, each sees their card in private in every round"
     with scenarios {
-  (table, people) = each(("Ann Bob", 2), ("Ann Bob Cy", 3), ("Ann Bob --gossips 1", 2))
-  outcome = run_game("{table} --rounds 3 --seed 5", input: curious_input(3))
+  table = each(shared_screens)
+  outcome = run_game("{table.arguments} --rounds 3 --seed 5", input: curious_input(3))
   expect outcome.stdout.count("\nScores: ") == 3
 
   for round in outcome.stdout.split_text("\nScores: ").list()[..3] {
@@ -189,7 +190,7 @@ test "at any table of several people, each sees their card in private in every r
     for giveaway in ["Card ", "Pts", "worth"] { expect not during_play.contains(giveaway) }
 
     (dealing, _) = during_play.cut_text("=== Round")
-    for name in ["Ann", "Bob", "Cy"][..people] { expect dealing.count("{name} holds card") == 1 }
+    for name in table.names_of_people() { expect dealing.count("{name} holds card") == 1 }
 
     lines = during_play.lines()
     for at, line in lines {
@@ -215,18 +216,18 @@ test "a card isn't shown until its holder answers, nor hidden until they've read
 
 test "every kind of table plays a whole game by the rules" with scenarios {
   set_time_limit(120s)
-  (arguments, names) = each(
-    ("--watch", "Mrs. Prattle,Old Tattle"),
-    ("--watch --gossips 3", "Mrs. Prattle,Old Tattle,Miss Natter"),
-    ("Ann", "Ann,Mrs. Prattle"),
-    ("Ann --gossips 2 --easy", "Ann,Mrs. Prattle,Old Tattle"),
-    ("Ann Bob", "Ann,Bob"),
-    ("Ann Bob --gossips 1", "Ann,Bob,Mrs. Prattle"),
-    ("Ann Bob Cy", "Ann,Bob,Cy"),
-  )
-  outcome = run_game("{arguments} --rounds 4 --seed 1", input: curious_input(4))
+  table = each(Table.all)
+  arguments = "{table.arguments}{each("", " --easy")} --rounds 4 --seed 1"
+  outcome = run_game(arguments, input: curious_input(4))
   expect outcome.exit_code == 0 and outcome.stderr == ""
-  expect_fair_game(outcome.stdout, names.split(',').list(), 4, 1)
+  expect_fair_game(outcome.stdout, table.names(), 4, 1)
+}
+
+test "giving the number of gossips that would join anyway changes nothing" with scenarios {
+  (usual, given) = each(("Ann", 1), ("Ann Bob", 0), ("Ann Bob Cy", 0))
+  arguments = "{usual} --rounds 1 --seed 3{each("", " --easy")}"
+  expect run_game("{arguments} --gossips {given}", input: curious_input(1))
+    == run_game(arguments, input: curious_input(1))
 }
 
 test "a card that comes true is announced word for word" with scenarios {
@@ -237,8 +238,8 @@ test "a card that comes true is announced word for word" with scenarios {
 }
 
 test "a lone player is shown no card but their own until the last door" with scenarios {
-  gossips = each(1, 2)
-  printed = run_game("Ann --gossips {gossips} --rounds 3 --seed 5", input: curious_input(3)).stdout
+  table = each(tables_with_one_person)
+  printed = run_game("{table.arguments} --rounds 3 --seed 5", input: curious_input(3)).stdout
   rounds = printed.split_text("=== Round ").list()[1..]
   expect rounds.size == 3
 
@@ -266,10 +267,10 @@ test "a game that's given no seed ends with the one that deals it again" with sc
 }
 
 test "two players play four rounds, with a pause between rounds if any is a person" with scenarios {
-  (table, pauses) = each(("--watch", 0), ("Ann", 3), ("Ann Bob", 3))
-  printed = run_game("{table} --easy --seed 1", input: curious_input(4)).stdout
+  table = each(Table.all.filter(other => other.size() == 2))
+  printed = run_game("{table.arguments} --easy --seed 1", input: curious_input(4)).stdout
   expect printed.count("=== Round ") == 4 and printed.contains("=== Round 4 of 4 ===")
-  expect printed.count("Press Enter for the next rumor.") == pauses
+  expect printed.count("Press Enter for the next rumor.") == if table.people > 0 { 3 } else { 0 }
   expect not printed.contains("mutters")
 }
 
@@ -293,9 +294,10 @@ test "a game doesn't begin by giving away the seed that dealt the cards" with sc
 
 test "whatever is asked, no number long enough to be a seed comes before the last line"
     with scenarios {
-  table = each("--watch", "Ann", "Ann Bob", "Ann Bob --gossips 1")
+  set_time_limit(120s)
+  table = each(Table.all)
   seed = each("", " --seed 918273645")
-  lines = run_game("{table} --rounds 2{seed}", input: curious_input(2)).stdout.lines()
+  lines = run_game("{table.arguments} --rounds 2{seed}", input: curious_input(2)).stdout.lines()
   expect lines.count(line => line.starts_with("Scores: ")) == 2
 
   for line in lines[..lines.size - 1] {
@@ -377,11 +379,12 @@ test "whatever is typed on a shared screen, a card follows its holder's name and
 ) with scenarios {
   set_time_limit(120s)
   var rng = random.new(seed)
-  table = ["Ann Bob", "Ann Bob Cy", "Ann Bob --gossips 1 --easy"][rng.below(3)]
+  table = shared_screens[rng.below(shared_screens.size)]
+  easy = if table.gossips > 0 { " --easy" } else { "" }  // Sharp gossips would only be slower.
   choices = stray_lines + List.filled_by(9, at => ("{at + 1}", none))
   typed = List.filled_by(2000, _ => choices[rng.below(choices.size)])
   input = typed.map(((text, _)) => "{text}\n").join("")
-  lines = run_game("{table} --rounds 2 --seed {seed}", input: input).stdout.lines()
+  lines = run_game("{table.arguments}{easy} --rounds 2 --seed {seed}", input: input).stdout.lines()
   expect lines.count(line => line.starts_with("Scores: ")) == 2
 
   // Each question takes one line of the input, so the two can be read side by side.
@@ -392,9 +395,8 @@ test "whatever is typed on a shared screen, a card follows its holder's name and
     if line.cut_text(" holds card ") is (name, some(_)) { expect is_revealing or holder == name }
 
     holder = none
-    asked = ["Ann", "Bob", "Cy"].first_where(name => {
-      line == name_prompt(name) or line == name_reminder(name)
-    })
+    asked = table.names_of_people()
+      .first_where(name => { line == name_prompt(name) or line == name_reminder(name) })
 
     if asked is some(name) {
       if typed[answered].1 == name {
@@ -594,22 +596,22 @@ fn Scripts.add(edit self, lines: Str) {
 }
 
 // The knocks come from a Game in which nobody ever swaps.
-fn write_scripts(players: [Player], round_count: Int, seed: Int) -> Scripts {
-  var game = Game.new(copy players, round_count, seed), rng = random.new(seed), scripts = Scripts {}
-  people = players.filter(player => player.mind is :human)
+fn write_scripts(table: Table, wits: Wits, round_count: Int, seed: Int) -> Scripts {
+  players = seating.arrange(table.names_of_people(), table.gossips, wits)
+  var game = Game.new(players, round_count, seed), rng = random.new(seed), scripts = Scripts {}
   for rounds_played in 0..round_count {
     if rounds_played > 0 {
       game.start_next_round()
       scripts.add("\n")
     }
 
-    if people.size > 1 {
-      scripts.add(people.map(person => "{person.name}\n\n").join(""))
+    if table.people > 1 {
+      scripts.add(table.names_of_people().map(name => "{name}\n\n").join(""))
     }
 
     for knock in 0..6 {
       seat = (rounds_played + knock) % players.size
-      if players[seat].mind is :gossip(wits) {
+      if players[seat].mind is not :human {
         game.knock(game.gossip_door(wits))
         continue
       }
@@ -617,7 +619,7 @@ fn write_scripts(players: [Player], round_count: Int, seed: Int) -> Scripts {
       for _ in 0..rng.below(3) {
         scripts.add("swap\n")
         if knock >= 6 - players.size { continue }
-        if people.size > 1 { scripts.add("{players[seat].name}\n") }
+        if table.people > 1 { scripts.add("{players[seat].name}\n") }
 
         scripts.keeping += "\n"
         if not scripts.swaps.any(
@@ -628,7 +630,7 @@ fn write_scripts(players: [Player], round_count: Int, seed: Int) -> Scripts {
           if card != game.hand_of(seat) { scripts.swaps.push(Swap { rounds_played, seat, card }) }
         }
 
-        if people.size > 1 { scripts.add("\n") }
+        if table.people > 1 { scripts.add("\n") }
       }
 
       door = rng.choice(game.round.open_doors()) else panic("there are more doors than knocks")
@@ -653,23 +655,20 @@ fn knocks_and_mutters(transcript: Str) -> List<Str> {
 test "at any table, swaps are scored, and change nothing that a rival sees or a gossip does"
     with scenarios {
   set_time_limit(120s)
-  (people, gossips) = each((1, 1), (1, 2), (2, 0), (2, 1), (3, 0))
+  table = each(tables_with_a_person)
   seed = each(0..2)
-  names = ["Ann", "Bob", "Cy"].first_items(people).map(name => Text(name))
-  players = seating.arrange(names, gossips, :sharp)
-  scripts = write_scripts(players, 4, seed)
+  scripts = write_scripts(table, :sharp, 4, seed)
   expect not scripts.swaps.is_empty()
 
-  arguments = "{names.join(" ")} --gossips {gossips} --rounds 4 --seed {seed}"
+  arguments = "{table.arguments} --rounds 4 --seed {seed}"
   swapping = run_game(arguments, input: scripts.swapping).stdout
   keeping = run_game(arguments, input: scripts.keeping).stdout
-  seated = players.map(player => player.name[..])
-  expect_fair_game(swapping, seated, 4, seed, scripts.swaps)
-  expect_fair_game(keeping, seated, 4, seed)
+  expect_fair_game(swapping, table.names(), 4, seed, scripts.swaps)
+  expect_fair_game(keeping, table.names(), 4, seed)
 
   // Swaps change the totals, which in these games never turns a gossip to another sure door.
   expect knocks_and_mutters(swapping) == knocks_and_mutters(keeping)
-  if people > 1 {
+  if table.people > 1 {
     expect left_in_view(swapping) == left_in_view(keeping)
     expect left_in_view(swapping).count("--- Knock ") == 24
   }
@@ -826,18 +825,17 @@ fn check_and_remove_stories(transcript: Str, is_screen_shared: Bool) -> Text {
 test "at any table, each story repeats what its round has reported, and changes nothing else"
     with scenarios {
   set_time_limit(120s)
-  (people, gossips) = each((1, 1), (1, 2), (2, 0), (2, 1), (3, 0))
+  table = each(tables_with_a_person)
   seed = each(0..2)
-  names = ["Ann", "Bob", "Cy"].first_items(people).map(name => Text(name))
-  scripts = write_scripts(seating.arrange(names, gossips, :dozy), 4, seed)
+  scripts = write_scripts(table, :dozy, 4, seed)
   expect not scripts.swaps.is_empty()
 
   // The story is asked for before every swap and every knock.
   input = scripts.swapping.replace("swap\n", "story\nswap\n").replace("look\n", "look\nstory\n")
-  arguments = "{names.join(" ")} --gossips {gossips} --easy --rounds 4 --seed {seed}"
+  arguments = "{table.arguments} --easy --rounds 4 --seed {seed}"
   with_stories = run_game(arguments, input: input).stdout
   expect with_stories.count("\nThe story so far:\n") == input.count("story\n")
-  expect check_and_remove_stories(with_stories, is_screen_shared: people > 1)
+  expect check_and_remove_stories(with_stories, is_screen_shared: table.people > 1)
     == run_game(arguments, input: scripts.swapping).stdout
 }
 
@@ -899,16 +897,15 @@ test "in an easy game, `help` says that gossips never guess, and the rest as usu
 
 test "at any table, what `help` says of the gossips' guessing is what they go on to do"
     with scenarios {
-  (people, gossips) =
-    each(("Ann", 1), ("Ann", 2), ("Ann Bob", 0), ("Ann Bob", 1), ("Ann Bob Cy", 0))
-  arguments = "{people} --gossips {gossips} --rounds 1 --seed 3{each("", " --easy")}"
+  table = each(tables_with_a_person)
+  arguments = "{table.arguments} --rounds 1 --seed 3{each("", " --easy")}"
   input = curious_input(1).replace("board\n", "help\n")
   printed = run_game(arguments, input: input).stdout
   helps = printed.count("On your turn, type:")
   expect helps > 0 and printed.contains("\nScores: ")
 
   // With no gossips at all, `help` is the usual one.
-  never_guess = gossips > 0 and not printed.contains(" mutters, ")
+  never_guess = table.gossips > 0 and not printed.contains(" mutters, ")
   (right, wrong) = if never_guess { (easy_advice, "bluff") } else { (bluff_advice, "never guess") }
   expect printed.count("\n{right}\n") == helps and not printed.contains(wrong)
 }
@@ -922,8 +919,9 @@ test "`--help` says that a seed needs the same number of players" with scenarios
 }
 
 // Each round's notice board and opening sentence, and then the card that each seat held.
-fn deals(arguments: Str, seed: Int) -> List<Text> {
-  printed = run_game("{arguments} --easy --rounds 2 --seed {seed}", input: curious_input(2)).stdout
+fn deals(table: Table, seed: Int) -> List<Text> {
+  arguments = "{table.arguments} --easy --rounds 2 --seed {seed}"
+  printed = run_game(arguments, input: curious_input(2)).stdout
   printed.split_text("=== Round ").list()[1..].map(round => {
     (_, some(revealed)) = round.cut_text("the whole village knows it:") else panic("the round ends")
     (cards, _) = revealed.cut_text("\nScores: ")
@@ -935,11 +933,9 @@ fn deals(arguments: Str, seed: Int) -> List<Text> {
 test "a seed deals the same game to the same number of players, whoever they are" (seed: Int)
     with scenarios {
   set_time_limit(120s)
-  (watched, others) = each(
-    ("--watch", "Ann,Ann Bob"),
-    ("--watch --gossips 3", "Ann --gossips 2,Ann Bob --gossips 1,Ann Bob Cy"),
-  )
-  dealt = deals(watched, seed)
+  size = each(2, 3)
+  alike = Table.all.filter(table => table.size() == size)
+  dealt = deals(alike[0], seed)
   expect dealt.size == 2
-  for table in others.split(',') { expect deals(table, seed) == dealt }
+  for table in alike[1..] { expect deals(table, seed) == dealt }
 }

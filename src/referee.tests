@@ -10,7 +10,7 @@ pub data Swap { rounds_played: Int, seat: Int, card: Int }
 
 pub fn expect_fair_game(
   transcript: Str,
-  names: [Str],
+  names: [Text],
   round_count: Int,
   seed: Int,
   swaps: [Swap] = [],
@@ -56,7 +56,7 @@ fn letter(card: Int) -> Str { ["A", "B", "C", "D", "E", "F"][card] }
 // Returns the doors that were knocked at, and the last sentence.
 fn follow_knocks(
   printed: Str,
-  names: [Str],
+  names: [Text],
   rounds_played: Int,
   opening: Rumor,
 ) -> (List<Neighbor>, Rumor) {
@@ -100,7 +100,7 @@ fn judge(aim: Rumor, ending: Rumor) -> (Int, Text) {
   }
 }
 
-fn last_words(names: [Str], totals: [Int]) -> Text {
+fn last_words(names: [Text], totals: [Int]) -> Text {
   var winners = List<Text>()
   for seat, name in names {
     if totals[seat] == totals.max() { winners.push(name) }
