@@ -2,8 +2,8 @@
 import random
 import server/scenarios { CommandResult, becomes_true, run_command, start_command }
 import ./end_to_end/transcript {
-  asking, goodbye, greeting, hidden, kept, name_prompt, name_reminder, not_a_command, once_only,
-  press_to_hide, question, swapped, too_late, which_door,
+  asking, goodbye, greeting, hidden, kept, last_doorstep, printed_rounds, name_prompt,
+  name_reminder, not_a_command, once_only, press_to_hide, question, swapped, too_late, which_door,
 }
 import ./end_to_end/seed_3 {
   card_a, card_b, card_d, card_e, hopes_after_1_4, hopes_at_start, listing,
@@ -156,7 +156,7 @@ test "people who share a screen see their cards in private" with scenarios {
   printed = run_game("Ann Bob --rounds 1 --seed 3", input: input).stdout
   expect_every_retelling(printed, 3)
 
-  (during_play, _) = printed.cut_text("By the last doorstep, the whole")
+  during_play = printed_rounds(printed)[0].before_reveal()
   expect during_play.count("looked away.\nAnn {card_d}{hidden}") == 1
   expect during_play.count("looked away.\nBob {card_e}{hidden}") == 2
   expect during_play.count("holds card") == 3
@@ -183,14 +183,13 @@ test "at any table of several people, each sees their card in private in every r
     with scenarios {
   table = each(shared_screens)
   outcome = run_game("{table.arguments} --rounds 3 --seed 5", input: curious_input(3))
-  expect outcome.stdout.count("\nScores: ") == 3
+  rounds = printed_rounds(outcome.stdout)
+  expect rounds.size == 3
 
-  for round in outcome.stdout.split_text("\nScores: ").list()[..3] {
-    (during_play, _) = round.cut_text("By the last doorstep, the whole")
+  for round in rounds {
+    during_play = round.before_reveal()
     for giveaway in ["Card ", "Pts", "worth"] { expect not during_play.contains(giveaway) }
-
-    (dealing, _) = during_play.cut_text("=== Round")
-    for name in table.names_of_people() { expect dealing.count("{name} holds card") == 1 }
+    for name in table.names_of_people() { expect round.dealing.count("{name} holds card") == 1 }
 
     lines = during_play.lines()
     for at, line in lines {
@@ -240,13 +239,12 @@ test "a card that comes true is announced word for word" with scenarios {
 test "a lone player is shown no card but their own until the last door" with scenarios {
   table = each(tables_with_one_person)
   printed = run_game("{table.arguments} --rounds 3 --seed 5", input: curious_input(3)).stdout
-  rounds = printed.split_text("=== Round ").list()[1..]
+  rounds = printed_rounds(printed)
   expect rounds.size == 3
 
   for round in rounds {
-    (during_play, some(revealed)) =
-      round.cut_text("the whole village knows it:") else panic("the round ends")
-    lines = revealed.lines()
+    during_play = round.before_reveal()
+    lines = round.revealed.lines()
     at = lines.find_where(line => line.starts_with("Ann holds card "))
       else panic("Ann's card is revealed")
     (letter, sentence) = (lines[at].trim_prefix("Ann holds card "), lines[at + 1].trim())
@@ -390,7 +388,7 @@ test "whatever is typed on a shared screen, a card follows its holder's name and
   // Each question takes one line of the input, so the two can be read side by side.
   var answered = 0, is_revealing = false, holder: Text? = none
   for at, line in lines {
-    if line.starts_with("By the last doorstep, ") { is_revealing = true }
+    if line == last_doorstep { is_revealing = true }
     if line.starts_with("Scores: ") { is_revealing = false }
     if line.cut_text(" holds card ") is (name, some(_)) { expect is_revealing or holder == name }
 
@@ -644,8 +642,8 @@ fn write_scripts(table: Table, wits: Wits, round_count: Int, seed: Int) -> Scrip
 
 // A shared screen's transcript, without what's scrolled away or follows a round's last door.
 fn left_in_view(transcript: Str) -> Text {
-  public = transcript.split_text(hidden).map(part => part.cut_text("looked away.\n").0).join("")
-  public.split_text("=== Round ").map(round => round.cut_text("the whole village knows").0).join("")
+  public = printed_rounds(transcript).map(round => round.before_reveal()).join("")
+  public.split_text(hidden).map(part => part.cut_text("looked away.\n").0).join("")
 }
 
 fn knocks_and_mutters(transcript: Str) -> List<Str> {
@@ -922,11 +920,9 @@ test "`--help` says that a seed needs the same number of players" with scenarios
 fn deals(table: Table, seed: Int) -> List<Text> {
   arguments = "{table.arguments} --easy --rounds 2 --seed {seed}"
   printed = run_game(arguments, input: curious_input(2)).stdout
-  printed.split_text("=== Round ").list()[1..].map(round => {
-    (_, some(revealed)) = round.cut_text("the whole village knows it:") else panic("the round ends")
-    (cards, _) = revealed.cut_text("\nScores: ")
-    hands = cards.lines().filter_map(line => line.cut_text(" holds card ").1)
-    "{round.cut_text("--- Knock").0}{hands.join(" ")}"
+  printed_rounds(printed).map(round => {
+    hands = round.revealed.lines().filter_map(line => line.cut_text(" holds card ").1)
+    "{round.knocking.cut_text("--- Knock").0}{hands.join(" ")}"
   })
 }
 
