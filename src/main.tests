@@ -9,8 +9,6 @@ import ./end_to_end/seed_3 {
   card_a, card_b, card_d, card_e, hopes_after_1_4, hopes_at_start, listing,
 }
 import ./end_to_end/tables { Table, shared_screens, tables_with_a_person, tables_with_one_person }
-import ./game { Player }
-import ./neighbors { Neighbor }
 import ./referee { Swap, expect_fair_game }
 
 fn run_game(arguments: Str, input: Str = "") -> CommandResult {
@@ -19,30 +17,11 @@ fn run_game(arguments: Str, input: Str = "") -> CommandResult {
   outcome
 }
 
-// Checks a one-round transcript: six different neighbors, each followed by their whole retelling.
-fn expect_every_retelling(transcript: Str, seed: Int) {
-  players = ["a", "b"].map(name => Player { name, mind: :human })
-  var rumor = Game.new(players, 1, seed).round.deal.opening, heard = Set<Neighbor>()
-  expect transcript.contains("The rumor begins:\n  {rumor.sentence()}\n")
-
-  lines = transcript.lines()
-  for at, line in lines {
-    neighbor = Neighbor.all.first_where(each_one => line.contains(" tells {each_one.title}, who "))
-      else continue
-    expect heard.add(neighbor)
-    rumor = neighbor.retell(rumor)
-    expect lines[at + 1] == "  {rumor.sentence()}"
-  }
-
-  expect heard.size == 6
-  expect transcript.contains("the whole village knows it:\n  {rumor.sentence()}\n")
-}
-
 test "gossips play a round, and every retelling is printed in full" with scenarios {
   seed = each(0..3)
   outcome = run_game("--watch --rounds 1 --seed {seed}")
   expect outcome.exit_code == 0 and outcome.stderr == ""
-  expect_every_retelling(outcome.stdout, seed)
+  expect_fair_game(outcome.stdout, Table.two_gossips.names(), 1, seed)
 }
 
 test "the reveal explains each score, and a tie is shared" with scenarios {
@@ -70,7 +49,7 @@ test "the reveal explains each score, and a tie is shared" with scenarios {
 test "a person plays a round against a gossip" with scenarios {
   outcome = run_game("--rounds 1 --seed 3", input: "5\nhal\r\n4")
   expect outcome.exit_code == 0
-  expect_every_retelling(outcome.stdout, 3)
+  expect_fair_game(outcome.stdout, ["Newcomer", "Mrs. Prattle"], 1, 3)
   expect outcome.stdout.contains("""
     --- Knock 3 of 6: Newcomer ---
     Rumor:  The miller's cousin bit the baker at the forge three times.
@@ -154,7 +133,7 @@ test "a table that can't play is refused" with scenarios {
 test "people who share a screen see their cards in private" with scenarios {
   input = "Ann\n\nBob\n\n" + "1\ntry 2\ncard\nBob\n\n2\n3\n4\n5\n6\n"
   printed = run_game("Ann Bob --rounds 1 --seed 3", input: input).stdout
-  expect_every_retelling(printed, 3)
+  expect_fair_game(printed, ["Ann", "Bob"], 1, 3)
 
   during_play = printed_rounds(printed)[0].before_reveal()
   expect during_play.count("looked away.\nAnn {card_d}{hidden}") == 1
@@ -765,17 +744,11 @@ test "each round starts a new story" with scenarios {
   expect said[6..] == ["{story}Ann swaps card E for card F.\n", goodbye]
 }
 
-test "on a shared screen, the story needs no name and tells of nobody's swap" with scenarios {
-  input = "Ann\n\nBob\n\nswap\nAnn\nA\n\nstory\n1\nswap\nBob\nB\n\n4\nstory\n"
-  said = replies("Ann Bob --seed 3", input)
-  expect said[0].contains(swapped) and said[3].contains(swapped)
-  expect said[1] == story_opening
-  expect said[5..] == [story_opening + knocks_1_4.replace("Mrs. Prattle", "Bob"), goodbye]
-}
-
-test "on a shared screen, my swap stays out of the story on my turn and on my rival's"
+test "on a shared screen, the story needs no name and tells of nobody's swap, on anyone's turn"
     with scenarios {
-  input = "Ann\n\nBob\n\nswap\nAnn\nC\n\nstory\n1\nstory\n2\nstory\nquit\n"
+  has_bob_swapped = each(false, true)
+  bobs_command = if has_bob_swapped { "swap\nBob\nB\n\n" } else { "look\n" }
+  input = "Ann\n\nBob\n\nswap\nAnn\nC\n\nstory\n1\nstory\n{bobs_command}2\nstory\nquit\n"
   said = replies("Ann Bob --seed 3", input)
   expect said[0].contains(swapped) and said[1] == story_opening
   expect said[3] == """
@@ -783,12 +756,13 @@ test "on a shared screen, my swap stays out of the story on my turn and on my ri
       The miller's cousin chased the baker at the forge three times.
 
     """
+  expect said[4].contains(swapped) == has_bob_swapped
   story = """
     {said[3]}Bob tells Sid, who swaps the two people:
       The baker chased the miller's cousin at the forge three times.
 
     """
-  expect said[5..] == [story, goodbye]
+  expect said[6..] == [story, goodbye]
 }
 
 // Checks each story against what its round had printed until then. Returns the transcript as it

@@ -19,6 +19,7 @@ pub fn expect_fair_game(
   var totals = List.filled(names.size, 0)
   rounds = transcript.split_text("=== Round ").list()[1..]
   expect rounds.size == round_count
+  expect transcript.count(" tells ") == 6 * round_count
 
   for rounds_played, printed in rounds {
     if rounds_played > 0 { dealer.start_next_round() }
