@@ -563,27 +563,28 @@ test "the doors tell a lone player of a dead card for as long as they may swap i
   expect not replies("Ann --seed 3", "1\nswap\nb\n")[1].contains("can't come true")
 }
 
-// Two ways to type one game, with the same commands and knocks. Asked for a letter, the people in
+// Two ways to type one round, with the same commands and knocks. Asked for a letter, the people in
 // `swapping` pick any, and those in `keeping` press Enter.
-data Scripts { swapping: Text = "", keeping: Text = "", swaps: List<Swap> = [] }
+data Script { swapping: Text = "", keeping: Text = "", swaps: List<Swap> = [] }
 
-fn Scripts.add(edit self, lines: Str) {
+fn Script.add(edit self, lines: Str) {
   @swapping += lines
   @keeping += lines
 }
 
-// The knocks come from a Game in which nobody ever swaps.
-fn write_scripts(table: Table, wits: Wits, round_count: Int, seed: Int) -> Scripts {
+// A script for each round. The knocks come from a Game in which nobody ever swaps.
+fn write_scripts(table: Table, wits: Wits, round_count: Int, seed: Int) -> List<Script> {
   players = seating.arrange(table.names_of_people(), table.gossips, wits)
-  var game = Game.new(players, round_count, seed), rng = random.new(seed), scripts = Scripts {}
+  var game = Game.new(players, round_count, seed), rng = random.new(seed), scripts = List<Script>()
   for rounds_played in 0..round_count {
+    var script = Script {}
     if rounds_played > 0 {
       game.start_next_round()
-      scripts.add("\n")
+      script.add("\n")
     }
 
     if table.people > 1 {
-      scripts.add(table.names_of_people().map(name => "{name}\n\n").join(""))
+      script.add(table.names_of_people().map(name => "{name}\n\n").join(""))
     }
 
     for knock in 0..6 {
@@ -594,29 +595,35 @@ fn write_scripts(table: Table, wits: Wits, round_count: Int, seed: Int) -> Scrip
       }
 
       for _ in 0..rng.below(3) {
-        scripts.add("swap\n")
+        script.add("swap\n")
         if knock >= 6 - players.size { continue }
-        if table.people > 1 { scripts.add("{players[seat].name}\n") }
+        if table.people > 1 { script.add("{players[seat].name}\n") }
 
-        scripts.keeping += "\n"
-        if not scripts.swaps.any(
-          made => made.rounds_played == rounds_played and made.seat == seat
-        ) {
+        script.keeping += "\n"
+        if not script.swaps.any(made => made.seat == seat) {
           card = rng.below(6)
-          scripts.swapping += "{Char(u8(card + 'a'))}\n"
-          if card != game.hand_of(seat) { scripts.swaps.push(Swap { rounds_played, seat, card }) }
+          script.swapping += "{Char(u8(card + 'a'))}\n"
+          if card != game.hand_of(seat) { script.swaps.push(Swap { rounds_played, seat, card }) }
         }
 
-        if table.people > 1 { scripts.add("\n") }
+        if table.people > 1 { script.add("\n") }
       }
 
       door = rng.choice(game.round.open_doors()) else panic("there are more doors than knocks")
-      scripts.add("hopes\ntry {door.name}\nlook\n{door.name}\n")
+      script.add("hopes\ntry {door.name}\nlook\n{door.name}\n")
       game.knock(door)
     }
+
+    scripts.push(script)
   }
 
   scripts
+}
+
+// The whole game's input, if people swap in that many rounds and then keep their cards.
+fn typed_game(scripts: [Script], swapping_rounds: Size) -> Text {
+  scripts[..swapping_rounds].map(script => script.swapping).join("")
+    + scripts[swapping_rounds..].map(script => script.keeping).join("")
 }
 
 // A shared screen's transcript, without what's scrolled away or follows a round's last door.
@@ -629,26 +636,45 @@ fn knocks_and_mutters(transcript: Str) -> List<Str> {
   transcript.lines().filter(line => line.contains(" tells ") or line.contains(" mutters, "))
 }
 
-test "at any table, swaps are scored, and change nothing that a rival sees or a gossip does"
+// What no swap should show in. A lone person sees their own card, so there it's only what the
+// players do and say.
+fn public_record(transcript: Str, table: Table) -> Text {
+  if table.people == 1 { return knocks_and_mutters(transcript).join("\n") }
+  view = left_in_view(transcript)
+  expect view.count("--- Knock ") == 24
+  expect knocks_and_mutters(view) == knocks_and_mutters(transcript)
+  view
+}
+
+fn before_last_knock(record: Str) -> List<Str> { record.split_text(" tells ").list()[..24] }
+
+// A table and a seed at which the earlier rounds' swaps change which doors are sure.
+const turned_game: (Table, Int) = (:ann_bob_and_a_gossip, 14)
+
+test "at any table, swaps are scored, and reach a rival or a gossip only through the totals"
     with scenarios {
   set_time_limit(120s)
-  table = each(tables_with_a_person)
-  seed = each(0..2)
+  games = tables_with_a_person.flat_map(table => List.filled_by(2, seed => (table, seed)))
+  (table, seed) = each(games + [turned_game])
   scripts = write_scripts(table, :sharp, 4, seed)
-  expect not scripts.swaps.is_empty()
+  swaps = scripts.flat_map(script => script.swaps)
+  expect not swaps.is_empty()
 
   arguments = "{table.arguments} --rounds 4 --seed {seed}"
-  swapping = run_game(arguments, input: scripts.swapping).stdout
-  keeping = run_game(arguments, input: scripts.keeping).stdout
-  expect_fair_game(swapping, table.names(), 4, seed, scripts.swaps)
-  expect_fair_game(keeping, table.names(), 4, seed)
+  always = run_game(arguments, input: typed_game(scripts, swapping_rounds: 4)).stdout
+  early = run_game(arguments, input: typed_game(scripts, swapping_rounds: 3)).stdout
+  not_at_all = run_game(arguments, input: typed_game(scripts, swapping_rounds: 0)).stdout
+  expect_fair_game(always, table.names(), 4, seed, swaps)
+  expect_fair_game(not_at_all, table.names(), 4, seed)
 
-  // Swaps change the totals, which in these games never turns a gossip to another sure door.
-  expect knocks_and_mutters(swapping) == knocks_and_mutters(keeping)
-  if table.people > 1 {
-    expect left_in_view(swapping) == left_in_view(keeping)
-    expect left_in_view(swapping).count("--- Knock ") == 24
-  }
+  // The last round's swaps aren't in the totals yet, so they change nothing.
+  with_swaps = public_record(always, table)
+  expect with_swaps == public_record(early, table)
+
+  // Earlier ones are, so they may change the game's last knock, but nothing before it.
+  without_swaps = public_record(not_at_all, table)
+  expect before_last_knock(with_swaps) == before_last_knock(without_swaps)
+  expect (with_swaps != without_swaps) == ((table, seed) == turned_game)
 }
 
 // The pieces of a story in seed 3's first round.
@@ -800,15 +826,16 @@ test "at any table, each story repeats what its round has reported, and changes 
   table = each(tables_with_a_person)
   seed = each(0..2)
   scripts = write_scripts(table, :dozy, 4, seed)
-  expect not scripts.swaps.is_empty()
+  expect scripts.any(script => not script.swaps.is_empty())
 
   // The story is asked for before every swap and every knock.
-  input = scripts.swapping.replace("swap\n", "story\nswap\n").replace("look\n", "look\nstory\n")
+  plain = typed_game(scripts, swapping_rounds: 4)
+  input = plain.replace("swap\n", "story\nswap\n").replace("look\n", "look\nstory\n")
   arguments = "{table.arguments} --easy --rounds 4 --seed {seed}"
   with_stories = run_game(arguments, input: input).stdout
   expect with_stories.count("\nThe story so far:\n") == input.count("story\n")
   expect check_and_remove_stories(with_stories, is_screen_shared: table.people > 1)
-    == run_game(arguments, input: scripts.swapping).stdout
+    == run_game(arguments, input: plain).stdout
 }
 
 test "a sharp gossip takes a sure win on the game's last knock" with scenarios {
