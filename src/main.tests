@@ -34,6 +34,15 @@ test "a table that can't play is refused" with scenarios {
     and outcome.stderr.starts_with("doorstep: ")
 }
 
+test "a refused table is told why" with scenarios {
+  (arguments, reason) = each(
+    ("Ann ann", "two players have the same name"),
+    ("Ann Bob Cy --gossips 1", "the game is for two or three players, counting the gossips"),
+  )
+  expect run_game(arguments)
+    == CommandResult { exit_code: 2, stderr: "doorstep: {reason} (see --help)\n" }
+}
+
 test "giving the number of gossips that would join anyway changes nothing" with scenarios {
   (usual, given) = each(("Ann", 1), ("Ann Bob", 0), ("Ann Bob Cy", 0))
   arguments = "{usual} --rounds 1 --seed 3{each("", " --easy")}"

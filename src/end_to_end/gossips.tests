@@ -1,7 +1,7 @@
 // What a sharp gossip mutters, and when it takes a sure door.
 import server/scenarios
 import ../main { run_game }
-import ./transcript { goodbye }
+import ./transcript { goodbye, last_doorstep }
 
 test "a gossip doesn't swear that two rivals hold one card" with scenarios {
   printed = run_game("--watch --gossips 3 --rounds 1 --seed 210").stdout
@@ -43,6 +43,31 @@ test "a sure win counts the earlier rounds, and both rivals" with scenarios {
   last_knock = printed.lines().last_where(line => line.contains(" tells "))
   expect last_knock == "{winner} tells Cuthbert, who blames the culprit's cousin:"
   expect printed.ends_with("\nScores: {scores}\n{winner} wins, and is the talk of the village.\n")
+}
+
+test "a swap for the gossip's own card turns its sure win into a tie" with scenarios {
+  printed = run_game("Ann --rounds 1 --seed 58", input: "swap\nE\nColin\nGus\nDot\n").stdout
+  card = "holds card E:\n  The goat snubbed the mayor at the manor ten times."
+  expect printed.ends_with("""
+    Mrs. Prattle tells Rosie, who warms the deed by a step:
+      The goat chased the mayor at the forge ten times.
+
+    Mrs. Prattle mutters, "Ann has card D, I'd wager."
+    {last_doorstep}
+      The goat chased the mayor at the forge ten times.
+
+    Ann {card}
+      Swapped from card A.
+      3 points. Matches: culprit, victim, number.
+      It could have come true by Mabel, Gus, Rosie, Sid, Vera, Dot.
+    Mrs. Prattle {card}
+      3 points. Matches: culprit, victim, number.
+      It could have come true by Mabel, Gus, Rosie, Sid, Vera, Dot.
+
+    Scores: Ann 3, Mrs. Prattle 3
+    Ann and Mrs. Prattle share the win.
+
+    """)
 }
 
 test "with a round still to come, a sharp gossip knocks for its lead" with scenarios {

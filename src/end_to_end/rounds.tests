@@ -4,6 +4,7 @@ import ../main { run_game }
 import ../referee { expect_fair_game }
 import ./inputs { curious_input }
 import ./tables { Table }
+import ./transcript { which_door }
 
 test "gossips play a round, and every retelling is printed in full" with scenarios {
   seed = each(0..3)
@@ -61,6 +62,31 @@ test "a card that comes true is announced word for word" with scenarios {
   printed = run_game("Ann Bob --rounds 1 --seed 3", input: input).stdout
   expect printed.contains("  Word for word! 7 points.\nBob holds card E:")
   expect_fair_game(printed, ["Ann", "Bob"], 1, 3)
+}
+
+test "three people play a round, and a door that changes nothing is still told" with scenarios {
+  input = "Ann\n\nBob\n\nCy\n\nColin\nMabel\nGus\nDot\nThea\nRosie\n"
+  printed = run_game("Ann Bob Cy --rounds 1 --seed 19", input: input).stdout
+  expect_fair_game(printed, ["Ann", "Bob", "Cy"], 1, 19)
+  expect printed.contains("""
+    --- Knock 1 of 6: Ann ---
+    Rumor:  The smith bit the miller at the mill five times.
+      #  Door   Habit                           Would say
+      1  Greta  drags in the victim's granny    the miller's granny
+      2  Mabel  blames the mayor                the mayor
+      3  Gus    makes the goat the victim       the goat
+      4  Colin  cools the deed by a step        (no change)
+      5  Rosie  warms the deed by a step        chased
+      6  Homer  moves it to the culprit's home  at the forge
+      7  Nell   moves it to the next place      at the forge
+      8  Thea   adds three to the number        eight times
+      9  Dot    doubles the number              ten times
+    Ann{which_door}Ann tells Colin, who cools the deed by a step:
+      The smith bit the miller at the mill five times.
+    """)
+  expect printed.ends_with(
+    "\nScores: Ann 2, Bob 4, Cy 1\nBob wins, and is the talk of the village.\n"
+  )
 }
 
 test "two players play four rounds, with a pause between rounds if any is a person" with scenarios {

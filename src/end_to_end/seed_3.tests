@@ -16,6 +16,8 @@ const first_board: List<Text> = [
   "  F  The baker bit the miller at the forge three times.",
 ]
 
+pub const notice_board = "The cards on the notice board:\n{first_board.join("\n")}\n"
+
 // The `hopes` list, with each card's second line.
 pub fn listing(bests: [Str]) -> Text {
   "What each card can still score:\n"

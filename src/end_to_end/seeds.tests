@@ -1,6 +1,7 @@
 // A seed deals the same game again, and stays secret until the game has ended.
 import server/scenarios
 import ../main { run_game }
+import ../referee { expect_fair_game }
 import ./inputs { curious_input }
 import ./tables { Table }
 import ./transcript { printed_rounds }
@@ -11,6 +12,15 @@ test "a game that's given no seed ends with the one that deals it again" with sc
   (played, some(seed)) =
     printed.cut_text("To deal this game again, add --seed ") else panic("the seed is printed")
   expect run_game("{table} --easy --rounds 1 --seed {seed.trim()}").stdout == played
+}
+
+test "a seed may be negative" with scenarios {
+  printed = run_game("--watch --gossips 3 --easy --rounds 2 --seed -5").stdout
+  expect_fair_game(printed, Table.three_gossips.names(), 2, -5)
+  doors =
+    printed.lines().filter_map(line => line.cut_text(" tells ").1).map(told => told.cut(',').0)
+  expect doors.join(" ") == "Opal Sid Rosie Hal Homer Nell Rosie Gus Sid Thea Mabel Colin"
+  expect printed.contains("\nScores: Mrs. Prattle 3, Old Tattle 2, Miss Natter 2\n")
 }
 
 test "`--help` says that a seed needs the same number of players" with scenarios {
