@@ -1,12 +1,8 @@
+import ./fixtures { game_in_play }
 import ./round { PlayerCount }
 
-fn new_game(player_count: PlayerCount, round_count: Int, seed: Int) -> Game {
-  players = List.filled_by(player_count, seat => Player { name: "P{seat}", mind: :human })
-  Game.new(players, round_count, seed)
-}
-
 test "a card that comes true in every round wins the game" (seed: Int, player_count: PlayerCount) {
-  var game = new_game(player_count, 4, seed), first_seats = List<Int>()
+  var game = game_in_play(seed, player_count, round_count: 4), first_seats = List<Int>()
   loop {
     first_seats.push(game.round.first_seat)
     route = game.card_of(1).route
@@ -21,7 +17,8 @@ test "a card that comes true in every round wins the game" (seed: Int, player_co
 }
 
 test "players with the same total share the lead" {
-  expect Game { ..new_game(3, 1, 0), totals: [5, 2, 5] }.leaders() == [0, 2]
+  game = game_in_play(seed: 0, player_count: 3)
+  expect Game { ..game, totals: [5, 2, 5] }.leaders() == [0, 2]
 }
 
 // If the deal had a pattern, then a card would be no secret.
@@ -30,7 +27,7 @@ test "any seat may be dealt any card, whatever it held before and whatever its r
   var successions = Set<(Int, Int)>()
   var second_rounds = Set<(Int, Int)>()
   for seed in 0..300 {
-    var game = new_game(2, 2, seed)
+    var game = game_in_play(seed, round_count: 2)
     (mine, theirs) = (game.hand_of(0), game.hand_of(1))
     route = game.card_of(0).route
     for door in route { game.knock(door) }
@@ -45,7 +42,7 @@ test "any seat may be dealt any card, whatever it held before and whatever its r
 }
 
 test "each round has a new deal" (seed: Int) {
-  var game = new_game(2, 2, seed)
+  var game = game_in_play(seed, round_count: 2)
   first = game.round.deal
   for door in first.street[..6] { game.knock(door) }
   game.start_next_round()
@@ -53,7 +50,7 @@ test "each round has a new deal" (seed: Int) {
 }
 
 test "in any seat, a gossip plays for its own card" (seed: Int, player_count: PlayerCount) {
-  var game = new_game(player_count, 3, seed)
+  var game = game_in_play(seed, player_count, round_count: 3)
   loop {
     last_seat = game.round.seat_at(5)
     card = copy game.card_of(last_seat)
@@ -66,7 +63,7 @@ test "in any seat, a gossip plays for its own card" (seed: Int, player_count: Pl
 }
 
 test "two players who hold one card both score it in full" (seed: Int, player_count: PlayerCount) {
-  var game = new_game(player_count, 1, seed)
+  var game = game_in_play(seed, player_count, round_count: 1)
   (mine, theirs) = (game.hand_of(0), game.hand_of(1))
   expect game.swap(theirs)
   expect game.swapped_from(0) == mine and game.swapped_from(1) is none
@@ -77,7 +74,7 @@ test "two players who hold one card both score it in full" (seed: Int, player_co
 }
 
 test "taking my own card is no swap, and I may swap once in each round" (seed: Int) {
-  var game = new_game(2, 3, seed)
+  var game = game_in_play(seed, round_count: 3)
   loop {
     seat = game.round.seat_to_knock()
     expect not game.swap(game.hand_of(seat)) and game.may_swap()
@@ -94,7 +91,7 @@ test "taking my own card is no swap, and I may swap once in each round" (seed: I
 }
 
 test "a swap doesn't change what the next round deals" (seed: Int, card: CardIndex) {
-  var swapped = new_game(2, 2, seed), kept = new_game(2, 2, seed)
+  var swapped = game_in_play(seed, round_count: 2), kept = game_in_play(seed, round_count: 2)
   _ = swapped.swap(card)
   for door in copy kept.round.deal.street[..6] {
     swapped.knock(door)
@@ -111,16 +108,11 @@ test "a gossip may never swap" {
   expect not Game.new(players, 1, 0).may_swap()
 }
 
-// The game's last knock, after five at random. Earlier rounds have left the totals close.
-fn at_last_knock(player_count: PlayerCount, seed: Int) -> Game {
-  var game = new_game(player_count, 1 + seed.floor_mod(3), seed), rng = random.new(seed)
-  loop {
-    for door in rng.sample(game.round.deal.street, 5) { game.knock(door) }
-    if game.round_number == game.round_count { break }
-    game.knock(game.round.open_doors()[0])
-    game.start_next_round()
-  }
-
+// The game's last knock, with the totals close enough for it to matter.
+fn close_finish(seed: Int, player_count: PlayerCount) -> Game {
+  rounds_played = seed.floor_mod(3)
+  game = game_in_play(seed, player_count, rounds_played, knocks: 5, round_count: rounds_played + 1)
+  var rng = random.new(seed)
   Game { ..game, totals: List.filled_by(player_count, _ => rng.between(8, 11)) }
 }
 
@@ -145,7 +137,7 @@ test "a sharp gossip never passes up a door that wins the game at every deal" {
   player_count = each(2, 3)
   var chances = 0
   for seed in 0..200 {
-    game = at_last_knock(player_count, seed)
+    game = close_finish(seed, player_count)
     winning = winning_doors(game)
     if winning.is_empty() { continue }
     expect winning.has(game.gossip_door(:sharp))

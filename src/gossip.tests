@@ -1,11 +1,10 @@
 import random
-import ./deal { Deal }
+import ./fixtures { draw_round, grabbed_door, round_in_play }
 
 const first_of_many = Standings { totals: [0, 0], is_last_round: false }
 
 test "a dozy gossip with the last knock takes a door that makes its card come true" (seed: Int) {
-  var rng = random.new(seed)
-  var round = Round.new(Deal.new(edit rng), 2, 0)
+  var round = round_in_play(seed)
   card = round.deal.cards[0]
   for door in card.route[..5] { round.knock(door) }
 
@@ -17,15 +16,14 @@ fn margin_over_grabber(wits: Wits) -> Int {
   var margin = 0
   for seed in 0..40 {
     var rng = random.new(seed / 2)
-    var round = Round.new(Deal.new(edit rng), 2, seed % 2)
+    var round = draw_round(edit rng, player_count: 2, first_seat: seed % 2)
     hands = rng.sample([0, 1, 2, 3, 4, 5], 2)
     aims = hands.map(card => round.deal.cards[card].aim)
     while not round.is_over() {
       door = if round.seat_to_knock() == 0 {
         choose_door(round, first_of_many, hands[0], wits)
       } else {
-        round.open_doors().max_by(door => score.points(aims[1], door.retell(round.rumor())))
-          else panic("no doors")
+        grabbed_door(round, aims[1])
       }
 
       round.knock(door)
@@ -50,9 +48,7 @@ test "a sharp gossip weighs the sure doors, or else all, and takes the first of 
   player_count = each(2, 3)
   var turned_aside = 0, weighed = 0
   for seed in 0..25 {
-    var rng = random.new(seed)
-    var round = Round.new(Deal.new(edit rng), player_count, first_seat: 0)
-    for door in rng.sample(round.deal.street, 5) { round.knock(door) }
+    round = round_in_play(seed, player_count, knocks: 5)
 
     // The last seat knocks, and is from 2 points behind its rivals to 4 ahead.
     possible = suspicion.theories(round, player_count - 1, own_card: 0)

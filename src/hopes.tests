@@ -1,13 +1,5 @@
-import random
-import ./deal { Deal }
+import ./fixtures { round_in_play }
 import ./neighbors { follow }
-
-fn round_after(seed: Int, knocks: Int) -> Round {
-  var rng = random.new(seed)
-  var round = Round.new(Deal.new(edit rng), 2, 0)
-  for door in rng.sample(round.deal.street, knocks) { round.knock(door) }
-  round
-}
 
 // Every route that the round could end with, as positions on the street, in no useful order.
 fn all_routes(round: Round) -> List<List<Int>> {
@@ -42,14 +34,14 @@ fn expect_best_of_all_routes(round: Round) {
 type LaterKnocks = Int where 2 <= it <= 6
 
 test "a hope is the first of the best routes" (seed: Int, knocks: LaterKnocks) {
-  expect_best_of_all_routes(round_after(seed, knocks))
+  expect_best_of_all_routes(round_in_play(seed, knocks: knocks))
 }
 
 test "so it is early in the round, when there are thousands of routes" {
-  expect_best_of_all_routes(round_after(seed: each(0..3), knocks: each(0, 1)))
+  expect_best_of_all_routes(round_in_play(seed: each(0..3), knocks: each(0, 1)))
 }
 
 test "before the first knock, every card can come true" (seed: Int) {
-  round = round_after(seed, 0)
+  round = round_in_play(seed)
   for card in round.deal.cards { expect best(round, card.aim).points == 7 }
 }

@@ -1,13 +1,8 @@
-import random
-
-fn fresh(seed: Int, player_count: PlayerCount = 2, first_seat: Size = 0) -> Round {
-  var rng = random.new(seed)
-  Round.new(Deal.new(edit rng), player_count, first_seat)
-}
+import ./fixtures { round_in_play }
 
 test "knocking along a card's route makes it come true" (seed: Int) {
-  for card in fresh(seed).deal.cards {
-    var round = fresh(seed)
+  for card in round_in_play(seed).deal.cards {
+    var round = round_in_play(seed)
     for neighbor in card.route { round.knock(neighbor) }
     expect round.is_over()
     expect round.rumor() == card.aim
@@ -15,7 +10,7 @@ test "knocking along a card's route makes it come true" (seed: Int) {
 }
 
 test "a refused knock says why" {
-  var round = fresh(1)
+  var round = round_in_play(seed: 1)
   street = round.deal.street
   stranger =
     Neighbor.all.first_where(neighbor => not street.has(neighbor)) else panic("no stranger")
@@ -30,13 +25,13 @@ test "a refused knock says why" {
 }
 
 test "turns go round the table from the first seat" {
-  round = fresh(1, player_count: 3, first_seat: 2)
+  round = round_in_play(seed: 1, player_count: 3, first_seat: 2)
   expect List.filled_by(6, knock => round.seat_at(knock)) == [2, 0, 1, 2, 0, 1]
 }
 
 test "a player's last knock is one of the last two, or at a table of three, of the last three" {
   (player_count, first_of_them) = each((2, 4), (3, 3))
-  var round = fresh(1, player_count, first_seat: each(0, 1))
+  var round = round_in_play(seed: 1, player_count, first_seat: each(0, 1))
   for knock in 0..6 {
     expect round.is_players_last_knock() == (knock >= first_of_them)
     round.knock(round.deal.street[knock])

@@ -1,14 +1,8 @@
+import ./fixtures { baker_hugged_vicar }
 import ./rumor { Person }
 
-const card = Rumor {
-  who: Person { villager: :baker },
-  deed: :hugged,
-  whom: Person { villager: :vicar },
-  place: :mill,
-  times: :exactly(2),
-}
-
 test "a near miss is still a miss" {
+  card = baker_hugged_vicar
   expect points(card, card) == 7
   expect points(card, Rumor { ..card, times: :exactly(3) }) == 4
   expect points(card, Rumor { ..card, who: Person { villager: :baker, kin: :cousin } }) == 4

@@ -1,29 +1,7 @@
-import random
-import ./game { Player }
+import ./fixtures { game_in_play }
 import ./round { PlayerCount }
 
 type RoundsPlayed = Int where 0 <= it <= 2
-
-// One person and some gossips, who have knocked at random for some rounds and then that many times.
-fn game_in_play(
-  seed: Int,
-  player_count: PlayerCount,
-  rounds_played: RoundsPlayed,
-  knocks: Int,
-) -> Game {
-  players = List.filled_by(player_count, seat => {
-    Player { name: "P{seat}", mind: if seat == 0 { :human } else { :gossip(:sharp) } }
-  })
-
-  var game = Game.new(players, 3, seed), rng = random.new(seed)
-  for _ in 0..rounds_played {
-    for door in rng.sample(game.round.deal.street, 6) { game.knock(door) }
-    game.start_next_round()
-  }
-
-  for door in rng.sample(game.round.deal.street, knocks) { game.knock(door) }
-  game
-}
 
 fn can_end_as(round: Round, aim: Rumor) -> Bool {
   if round.is_over() { return round.rumor() == aim }
@@ -41,7 +19,7 @@ test "whoever opened the round, the doors and `try` are scored by my own card" (
 ) {
   for knocks in 0..6 {
     if (rounds_played + knocks) % player_count != 0 { continue }
-    game = game_in_play(seed, player_count, rounds_played, knocks)
+    game = game_in_play(seed, player_count, rounds_played, knocks, rivals: :gossip(:sharp))
     mine = game.round.deal.cards[game.hand_of(0)].aim
     lines = doors(game).lines()
     expect lines[1] == "Card {["A", "B", "C", "D", "E", "F"][game.hand_of(0)]}: {mine.sentence()}"
@@ -89,7 +67,7 @@ test "a gossip mutters its honest guess at each rival who has knocked" (
 ) {
   set_time_limit(120s)
   for knocks in [0, 1, 2, 6] {
-    game = game_in_play(seed, player_count, rounds_played, knocks)
+    game = game_in_play(seed, player_count, rounds_played, knocks, rivals: :gossip(:sharp))
     rivals = List
       .filled_by(min(knocks, player_count), knock => (rounds_played + knock) % player_count)
       .filter(seat => seat != 1)
@@ -112,7 +90,9 @@ test "a gossip mutters its honest guess at each rival who has knocked" (
 test "all that a gossip mutters could be true at once" {
   set_time_limit(120s)
   seed = each(0..12)
-  game = game_in_play(seed, 3, rounds_played: seed % 3, knocks: each(3..=6))
+  knocks = each(3..=6)
+  game =
+    game_in_play(seed, player_count: 3, rounds_played: seed % 3, knocks, rivals: :gossip(:sharp))
   for seat in [1, 2] {
     guessed = suspicions(game, seat).map(line => {
       (_, some(wager)) = line.cut_text(" has card ") else panic("a guess names a card")
@@ -141,7 +121,7 @@ test "knocking at the doors that `hopes` numbers ends the round with just the po
   seed: Int,
   knocks: Knocks,
 ) {
-  game = game_in_play(seed, 2, 0, knocks)
+  game = game_in_play(seed, knocks: knocks)
   lines = hope_list(game.round).lines()
   expect lines.size == 13
 
