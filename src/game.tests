@@ -66,7 +66,7 @@ test "two players who hold one card both score it in full" (seed: Int, player_co
   var game = game_in_play(seed, player_count, round_count: 1)
   (mine, theirs) = (game.hand_of(0), game.hand_of(1))
   expect game.swap(theirs)
-  expect game.swapped_from(0) == mine and game.swapped_from(1) is none
+  expect game.swap_of(0) == Swap { old_card: mine, knocks_before: 0 } and game.swap_of(1) is none
 
   route = game.card_of(1).route
   for door in route { game.knock(door) }
@@ -124,9 +124,9 @@ fn winning_doors(game: Game) -> List<Neighbor> {
     deals = deals.flat_map(hands => List.filled_by(6, card => hands + [CardIndex(card)]))
   }
 
-  deals.retain(hands => Set.of(hands).size == hands.size and hands[me] == game.hands[me])
+  deals.retain(hands => Set.of(hands).size == hands.size and hands[me] == game.hand_of(me))
   game.round.open_doors().filter(door => deals.all(hands => {
-    var played = Game { ..game, dealt: hands, hands }
+    var played = Game { ..game, hands: hands.map(card => Hand { card }) }
     played.knock(door)
     played.leaders() == [me]
   }))

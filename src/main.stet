@@ -19,16 +19,15 @@ claim never uses Game.hand_of except [
   screen.round_end,
 ]
 
-// The same goes for whether a player has swapped, and for making a swap, even in a copy of the
-// game.
-claim never uses Game.swapped_from except [
+// The same goes for whether and when a player has swapped, and for making a swap, even in a copy of
+// the game.
+claim never uses Game.swap_of except [
   screen.doors,
   screen.swap_report,
   screen.round_end,
   play.swap_in_private,
 ]
 
-claim never uses Game.knocks_before_swap except [screen.swap_report]
 claim never uses Game.swap except [play.swap_in_private]
 
 // A card also shows in the door that a gossip would pick for it, and in the totals of a copy of the

@@ -145,7 +145,7 @@ fn swap_in_private(edit game: Game, edit input: io.Reader) {
   claim differs_by_own_card(game, old game)
   claim Game.swap called or identical(game, old game)
   claim Game.swap.calls.size <= 1
-  claim never uses Game.swapped_from except [Game.may_swap]
+  claim never uses Game.swap_of except [Game.may_swap]
 
   // A player who may swap is asked, and gets the card that they name and no other.
   claim before Game.swap(_, card) {

@@ -114,6 +114,8 @@ fn open_aim(game: Game) -> Rumor? {
 
 // The choice before the player whose turn it is. A door keeps its number all round.
 pub fn doors(game: Game) -> Text {
+  claim never uses Game.swap_of except [Game.may_swap]
+
   rumor = game.round.rumor()
   var text = "Rumor:  {rumor.sentence()}\n"
   var heading: List<Text> = ["#", "Door", "Habit", "Would say"]
@@ -225,9 +227,10 @@ fn swap_report(game: Game, knocks: Size) -> Text {
   claim result.bytes == swap_in_words(game, knocks)
 
   seat = game.round.seat_to_knock()
-  if game.is_screen_shared() or game.knocks_before_swap(seat) != knocks { return "" }
-  dealt = game.swapped_from(seat) else panic("a swap changes the card")
-  "\n{game.players[seat].name} swaps card {letter(dealt)} for card {letter(game.hand_of(seat))}."
+  if game.is_screen_shared() { return "" }
+  swap = game.swap_of(seat) else return ""
+  if swap.knocks_before != knocks { return "" }
+  "\n{game.players[seat].name} swaps card {letter(swap.old_card)} for card {letter(game.hand_of(seat))}."
 }
 
 // What the story should say of the round, as far as that many knocks.
@@ -252,9 +255,9 @@ spec fn knock_in_words(game: Game, knock: Int) -> [u8] {
 
 spec fn swap_in_words(game: Game, knocks: Int) -> [u8] {
   me = game.round.seat_to_knock()
-  dealt = game.swapped_from(me) else return []
-  if has_two_people(game.players) or game.knocks_before_swap(me) != knocks { return [] }
-  "\n{game.players[me].name} swaps card {letter(dealt)} for card {letter(game.hand_of(me))}.".bytes
+  swap = game.swap_of(me) else return []
+  if has_two_people(game.players) or swap.knocks_before != knocks { return [] }
+  "\n{game.players[me].name} swaps card {letter(swap.old_card)} for card {letter(game.hand_of(me))}.".bytes
 }
 
 // The story is the same whatever the others hold and whether or not they've swapped. On a shared
@@ -311,7 +314,7 @@ fn reveal_card(game: Game, seat: Size) -> Text {
   rumor = game.round.rumor()
   scored = game.points_of(seat).with_noun("point", "points")
   var held = secret_card(game, seat)
-  if game.swapped_from(seat) is some(dealt) { held += "\n  Swapped from card {letter(dealt)}." }
+  if game.swap_of(seat) is some(swap) { held += "\n  Swapped from card {letter(swap.old_card)}." }
   if card.aim == rumor { return "{held}\n  Word for word! {scored}." }
 
   matched = Part.all.filter(part => part.matches(card.aim, rumor)).map(part => part.title)
@@ -322,7 +325,17 @@ fn reveal_card(game: Game, seat: Size) -> Text {
     """
 }
 
+// A swapped card is reported by what it replaced, and not by when.
+pub proof fn a_reveal_never_says_when(a: Game, b: Game, seat: Size) {
+  require look_alike(a, b), seat < a.players.size, a.hand_of(seat) == b.hand_of(seat)
+  require a.swap_of(seat)?.old_card == b.swap_of(seat)?.old_card
+
+  claim reveal_card(a, seat) == reveal_card(b, seat)
+}
+
 pub fn round_end(game: Game) -> Text {
+  claim never uses Game.swap_of except [reveal_card]
+
   var text =
     "By the last doorstep, the whole village knows it:\n  {game.round.rumor().sentence()}\n"
   var totals = List<Text>()
