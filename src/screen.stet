@@ -112,41 +112,58 @@ fn open_aim(game: Game) -> Rumor? {
   if game.is_screen_shared() { none } else { game.card_of(game.round.seat_to_knock()).aim }
 }
 
+// A line of the table of doors. It has a column of points only if there's a card to score by.
+fn table_row(
+  number: Str,
+  door: Str,
+  habit: Str,
+  take points: Text?,
+  take would_say: Text,
+) -> List<Text> {
+  match take points {
+    some(worth) => [number, door, habit, worth, would_say]
+    none => [number, door, habit, would_say]
+  }
+}
+
 // The choice before the player whose turn it is. A door keeps its number all round.
 pub fn doors(game: Game) -> Text {
   claim never uses Game.swap_of except [Game.may_swap]
 
   rumor = game.round.rumor()
-  var text = "Rumor:  {rumor.sentence()}\n"
-  var heading: List<Text> = ["#", "Door", "Habit", "Would say"]
-  if open_aim(game) is some(aim) {
-    text += "Card {letter(game.hand_of(game.round.seat_to_knock()))}: {aim.sentence()}\n"
-    heading.insert(3, "Pts")
-  }
-
-  var rows: List<List<Text>> = [heading]
+  aim = open_aim(game)
+  var rows: List<List<Text>> = [
+    table_row("#", "Door", "Habit", aim.map(_ => Text("Pts")), "Would say"),
+  ]
   for at, neighbor in game.round.deal.street {
     if game.round.route.has(neighbor) { continue }
     told = neighbor.retell(rumor)
-    var row: List<Text> = ["{at + 1}", neighbor.title, neighbor.habit]
-    if open_aim(game) is some(aim) { row.push("{score.points(aim, told)}") }
-    row.push(changes(rumor, told))
-    rows.push(row)
+    points = aim.map(card => "{score.points(card, told)}")
+    rows.push(table_row("{at + 1}", neighbor.title, neighbor.habit, points, changes(rumor, told)))
   }
 
-  text + indented_table(rows) + swap_hint(game)
+  var text = "Rumor:  {rumor.sentence()}\n"
+  if aim is some(card) {
+    text += "Card {letter(game.hand_of(game.round.seat_to_knock()))}: {card.sentence()}\n"
+  }
+
+  text += indented_table(rows)
+  if swap_hint(game) is some(hint) { text += "\n{hint}" }
+  text
 }
 
-fn swap_hint(game: Game) -> Text {
-  claim result.is_empty()
+// Tells the player whose turn it is that their card is worth swapping, unless others would see.
+fn swap_hint(game: Game) -> Text? {
+  claim (result is none)
     == (has_two_people(game.players)
       or not game.may_swap()
       or hopes.can_come_true(game.round, game.card_of(game.round.seat_to_knock()).aim))
+  claim if result is some(hint) { not hint.is_empty() }
 
-  aim = open_aim(game) else return ""
-  if not game.may_swap() or hopes.can_come_true(game.round, aim) { return "" }
-  card = game.hand_of(game.round.seat_to_knock())
-  "\nCard {letter(card)} can't come true now. Type swap to take another."
+  if game.is_screen_shared() or not game.may_swap() { return none }
+  seat = game.round.seat_to_knock()
+  if hopes.can_come_true(game.round, game.card_of(seat).aim) { return none }
+  "Card {letter(game.hand_of(seat))} can't come true now. Type swap to take another."
 }
 
 pub fn prompt(game: Game) -> Text {
@@ -199,7 +216,6 @@ fn knock_report(game: Game, knock: Size) -> Text {
 // Reports the knock that was just made.
 pub fn retelling(game: Game) -> Text {
   require not game.round.route.is_empty()
-  claim result.ends_with(game.round.rumor().sentence())
   claim result.bytes == knock_in_words(game, game.round.route.size - 1)
 
   knock_report(game, game.round.route.size - 1)
@@ -213,24 +229,30 @@ pub fn story(game: Game) -> Text {
     result.bytes.contains(knock_in_words(game, knock))
   }
 
-  var text = "The story so far:\n  {game.round.deal.opening.sentence()}{swap_report(game, 0)}"
+  var text = "The story so far:\n  {game.round.deal.opening.sentence()}"
+  add_any_swap(edit text, game, knocks: 0)
   for knock in 0..game.round.route.size {
-    text += "\n{knock_report(game, knock)}{swap_report(game, knock + 1)}"
+    text += "\n{knock_report(game, knock)}"
+    add_any_swap(edit text, game, knocks: knock + 1)
   }
 
   text
 }
 
-// A further line, if the player whose turn it is swapped after just that many knocks. On a shared
-// screen there's none, since it would tell everyone of the swap and the card.
-fn swap_report(game: Game, knocks: Size) -> Text {
-  claim result.bytes == swap_in_words(game, knocks)
+fn add_any_swap(edit text: Text, game: Game, knocks: Size) {
+  claim text.bytes == (old text).bytes + swap_in_words(game, knocks)
 
+  if swap_report(game, knocks) is some(line) { text += "\n{line}" }
+}
+
+// The story's line, if the player whose turn it is swapped after just that many knocks. On a shared
+// screen there's none, since it would tell everyone of the swap and the card.
+fn swap_report(game: Game, knocks: Size) -> Text? {
+  if game.is_screen_shared() { return none }
   seat = game.round.seat_to_knock()
-  if game.is_screen_shared() { return "" }
-  swap = game.swap_of(seat) else return ""
-  if swap.knocks_before != knocks { return "" }
-  "\n{game.players[seat].name} swaps card {letter(swap.old_card)} for card {letter(game.hand_of(seat))}."
+  swap = try game.swap_of(seat)
+  if swap.knocks_before != knocks { return none }
+  "{game.players[seat].name} swaps card {letter(swap.old_card)} for card {letter(game.hand_of(seat))}."
 }
 
 // What the story should say of the round, as far as that many knocks.
