@@ -33,6 +33,9 @@ pub fn draw_round(edit rng: Rng, player_count: PlayerCount, first_seat: Size) ->
   Round.new(Deal.new(edit rng), player_count, first_seat)
 }
 
+// Few enough to leave one of the usual three rounds to play.
+pub type RoundsPlayed = Int where 0 <= it <= 2
+
 // A game after some whole rounds and then that many knocks, all at random. The players are called
 // P0, P1 and P2, and P0 is a person.
 pub fn game_in_play(

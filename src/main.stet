@@ -4,26 +4,28 @@ import ./game { Game, has_two_people }
 import ./gossip { Wits }
 import ./help
 import ./play
+import ./preview
 import ./screen
 import ./seating { GossipCount }
+import ./swap_words
 
 // Nothing else looks at a secret card. Each of these has a proof of whose card it reads, or is
 // limited below.
 claim never uses Game.hand_of except [
   Game.knock,
-  screen.doors,
-  screen.imagined,
+  preview.doors,
+  preview.imagined,
   screen.suspicions,
   screen.secret_card,
-  screen.swap_report,
+  swap_words.story_line,
   screen.round_end,
 ]
 
 // The same goes for whether and when a player has swapped, and for making a swap, even in a copy of
 // the game.
 claim never uses Game.swap_of except [
-  screen.doors,
-  screen.swap_report,
+  preview.doors,
+  swap_words.story_line,
   screen.round_end,
   play.swap_in_private,
 ]
@@ -37,10 +39,10 @@ claim never uses Game.knock except [play.human_turn, play.gossip_turn]
 
 // The doors, `try` and the story use the card of whoever is to knock, so they're never shown for a
 // gossip.
-claim before screen.doors(game) { game.is_human_turn() }
-claim before screen.imagined(game, _) { game.is_human_turn() }
+claim before preview.doors(game) { game.is_human_turn() }
+claim before preview.imagined(game, _) { game.is_human_turn() }
 claim before screen.story(game) { game.is_human_turn() }
-claim never uses screen.swap_report except [screen.story]
+claim never uses swap_words.story_line except [screen.story]
 
 // The cards are turned over only after the last door, and until then no gossip's card is shown.
 claim before screen.round_end(game) { game.round.route.size == 6 }

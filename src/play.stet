@@ -5,8 +5,10 @@ import ./deal { CardIndex }
 import ./game { Game, Player, differs_by_own_card, has_two_people }
 import ./gossip { Wits }
 import ./help
+import ./preview
 import ./screen
 import ./seating
+import ./swap_words
 
 // A player quit, or the input ended.
 pub type Abandoned {}
@@ -98,21 +100,21 @@ fn human_turn(edit game: Game, edit input: io.Reader) {
   claim before swap_in_private(now, _) { Game.swap called or identical(now, old game) }
 
   // The doors can take a search of every route, so they're kept until a swap may change them.
-  var doors = screen.doors(game)
+  var doors = preview.doors(game)
   Console.print(doors)
   loop {
-    invariant doors == screen.doors(game)  // They're never out of date.
+    invariant doors == preview.doors(game)  // They're never out of date.
 
     line = ask(edit input, screen.prompt(game))
     match command.parse(line.utf8_lossy(), game.round.deal.street) {
       none => Console.print("That's neither a door nor a command. Type help to see them.")
       some(:look) => Console.print(doors)
-      some(:imagine(route)) => Console.print(screen.imagined(game, route))
+      some(:imagine(route)) => Console.print(preview.imagined(game, route))
       some(:hopes) => Console.print(screen.hope_list(game.round))
-      some(:swap) if game.round.is_players_last_knock() => Console.print(screen.too_late_to_swap)
+      some(:swap) if game.round.is_players_last_knock() => Console.print(swap_words.too_late)
       some(:swap) => {
         swap_in_private(edit game, edit input)
-        doors = screen.doors(game)
+        doors = preview.doors(game)
         Console.print(doors)
       }
       some(:story) => Console.print(screen.story(game))
@@ -168,9 +170,9 @@ fn swap_in_private(edit game: Game, edit input: io.Reader) {
   if game.may_swap() {
     Console.print(screen.hope_list(game.round))
     has_swapped = ask_for_card(edit input) is some(card) and game.swap(card)
-    Console.print(screen.swap_outcome(has_swapped))
+    Console.print(swap_words.outcome(has_swapped))
   } else {
-    Console.print(screen.swapped_already)
+    Console.print(swap_words.swapped_already)
   }
 
   hide_card(game, edit input)
@@ -179,7 +181,7 @@ fn swap_in_private(edit game: Game, edit input: io.Reader) {
 // Returns none for an empty line.
 fn ask_for_card(edit input: io.Reader) -> CardIndex? {
   loop {
-    match command.parse_swap_answer(ask(edit input, screen.swap_question).utf8_lossy()) {
+    match command.parse_swap_answer(ask(edit input, swap_words.question).utf8_lossy()) {
       some(:card(card)) => return card
       some(:keep) => return none
       some(:quit) => fail Abandoned {}

@@ -1,5 +1,4 @@
 // The words that the game prints. Each function returns whole lines, without a final newline.
-import unicode
 import ./deal { CardIndex, route_length }
 import ./game { Game, Player, has_two_people, look_alike, same_secrets }
 import ./hopes
@@ -8,12 +7,9 @@ import ./round { Refusal, Round }
 import ./rumor { Rumor }
 import ./score { Part }
 import ./suspicion
+import ./swap_words
 
-fn letter(card: CardIndex) -> Str { "ABCDEF"[card..card + 1] }
-
-fn indented_table(rows: [List<Text>]) -> Text {
-  unicode.format_table(rows, []).lines().map(line => "  {line}").join("\n")
-}
+pub fn letter(card: CardIndex) -> Str { "ABCDEF"[card..card + 1] }
 
 fn route_names(route: [Neighbor]) -> Text { route.map(neighbor => neighbor.title).join(", ") }
 
@@ -72,127 +68,13 @@ pub proof fn a_peek_shows_no_other_card(a: Game, b: Game, seat: Size) {
   claim secret_card(a, seat) == secret_card(b, seat)
 }
 
-pub const too_late_to_swap = "It's too late to swap on your last knock."
-pub const swapped_already = "You've swapped once this round already."
-pub const swap_question = "Type a letter to swap, or press Enter to keep your card."
-
-pub fn swap_outcome(has_swapped: Bool) -> Str {
-  if has_swapped { "You've swapped." } else { "You keep your card." }
-}
-
 pub fn turn_start(game: Game) -> Text {
   player = game.players[game.round.seat_to_knock()]
   "--- Knock {game.round.route.size + 1} of {route_length}: {player.name} ---"
 }
 
-fn words(part: Part, rumor: Rumor) -> Text {
-  match part {
-    :who => rumor.who.text()
-    :deed => rumor.deed.name
-    :whom => rumor.whom.text()
-    :place => rumor.place.text
-    :times => rumor.times.text()
-  }
-}
-
-// The new words in a retelling.
-fn changes(heard: Rumor, told: Rumor) -> Text {
-  changed = Part.all.filter(part => not part.matches(heard, told))
-  if changed.is_empty() { return "(no change)" }
-  changed.map(part => words(part, told)).join(" / ")
-}
-
-// The card of the player whose turn it is, if it's safe to leave on the screen.
-fn open_aim(game: Game) -> Rumor? {
-  claim (result is none) == has_two_people(game.players)
-  claim if result is some(aim) {
-    aim == game.round.deal.cards[game.hand_of(game.round.seat_to_knock())].aim
-  }
-
-  if game.is_screen_shared() { none } else { game.card_of(game.round.seat_to_knock()).aim }
-}
-
-// A line of the table of doors. It has a column of points only if there's a card to score by.
-fn table_row(
-  number: Str,
-  door: Str,
-  habit: Str,
-  take points: Text?,
-  take would_say: Text,
-) -> List<Text> {
-  match take points {
-    some(worth) => [number, door, habit, worth, would_say]
-    none => [number, door, habit, would_say]
-  }
-}
-
-// The choice before the player whose turn it is. A door keeps its number all round.
-pub fn doors(game: Game) -> Text {
-  claim never uses Game.swap_of except [Game.may_swap]
-
-  rumor = game.round.rumor()
-  aim = open_aim(game)
-  var rows: List<List<Text>> = [
-    table_row("#", "Door", "Habit", aim.map(_ => Text("Pts")), "Would say"),
-  ]
-  for at, neighbor in game.round.deal.street {
-    if game.round.route.has(neighbor) { continue }
-    told = neighbor.retell(rumor)
-    points = aim.map(card => "{score.points(card, told)}")
-    rows.push(table_row("{at + 1}", neighbor.title, neighbor.habit, points, changes(rumor, told)))
-  }
-
-  var text = "Rumor:  {rumor.sentence()}\n"
-  if aim is some(card) {
-    text += "Card {letter(game.hand_of(game.round.seat_to_knock()))}: {card.sentence()}\n"
-  }
-
-  text += indented_table(rows)
-  if swap_hint(game) is some(hint) { text += "\n{hint}" }
-  text
-}
-
-// Tells the player whose turn it is that their card is worth swapping, unless others would see.
-fn swap_hint(game: Game) -> Text? {
-  claim (result is none)
-    == (has_two_people(game.players)
-      or not game.may_swap()
-      or hopes.can_come_true(game.round, game.card_of(game.round.seat_to_knock()).aim))
-  claim if result is some(hint) { not hint.is_empty() }
-
-  if game.is_screen_shared() or not game.may_swap() { return none }
-  seat = game.round.seat_to_knock()
-  if hopes.can_come_true(game.round, game.card_of(seat).aim) { return none }
-  "Card {letter(game.hand_of(seat))} can't come true now. Type swap to take another."
-}
-
 pub fn prompt(game: Game) -> Text {
   "{game.players[game.round.seat_to_knock()].name}, which door? (a number, try, hopes, swap, card, board, help or quit)"
-}
-
-// What would happen if these were the next doors, whoever knocked at them.
-pub fn imagined(game: Game, doors_ahead: [Neighbor]) -> Text {
-  var round = copy game.round, text = ""
-  for neighbor in doors_ahead {
-    round.knock(neighbor) catch reason { return text + refusal(reason, neighbor) }
-    text += "{neighbor.title} would say:\n  {round.rumor().sentence()}\n"
-  }
-
-  aim = open_aim(game) else return text.trim_end()
-  points = score.points(aim, round.rumor())
-  "{text}That would be worth {points.with_noun("point", "points")} to you."
-}
-
-// On my turn I'm shown the same whatever cards the others hold, and on a shared screen, whatever I
-// hold and whether or not I've swapped.
-pub proof fn a_turn_shows_no_other_card(a: Game, b: Game, doors_ahead: [Neighbor]) {
-  require look_alike(a, b)
-  require has_two_people(a.players) or same_secrets(a, b, a.round.seat_to_knock())
-
-  claim doors(a) == doors(b)
-  claim imagined(a, doors_ahead) == imagined(b, doors_ahead)
-
-  prove swap_hint(a) == swap_hint(b)
 }
 
 pub fn refusal(reason: Refusal, neighbor: Neighbor) -> Text {
@@ -242,17 +124,7 @@ pub fn story(game: Game) -> Text {
 fn add_any_swap(edit text: Text, game: Game, knocks: Size) {
   claim text.bytes == (old text).bytes + swap_in_words(game, knocks)
 
-  if swap_report(game, knocks) is some(line) { text += "\n{line}" }
-}
-
-// The story's line, if the player whose turn it is swapped after just that many knocks. On a shared
-// screen there's none, since it would tell everyone of the swap and the card.
-fn swap_report(game: Game, knocks: Size) -> Text? {
-  if game.is_screen_shared() { return none }
-  seat = game.round.seat_to_knock()
-  swap = try game.swap_of(seat)
-  if swap.knocks_before != knocks { return none }
-  "{game.players[seat].name} swaps card {letter(swap.old_card)} for card {letter(game.hand_of(seat))}."
+  if swap_words.story_line(game, knocks) is some(line) { text += "\n{line}" }
 }
 
 // What the story should say of the round, as far as that many knocks.
@@ -336,7 +208,7 @@ fn reveal_card(game: Game, seat: Size) -> Text {
   rumor = game.round.rumor()
   scored = game.points_of(seat).with_noun("point", "points")
   var held = secret_card(game, seat)
-  if game.swap_of(seat) is some(swap) { held += "\n  Swapped from card {letter(swap.old_card)}." }
+  if game.swap_of(seat) is some(swap) { held += "\n{swap_words.reveal_line(swap)}" }
   if card.aim == rumor { return "{held}\n  Word for word! {scored}." }
 
   matched = Part.all.filter(part => part.matches(card.aim, rumor)).map(part => part.title)
