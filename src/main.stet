@@ -3,10 +3,13 @@ import io
 import ./game { Game, has_two_people }
 import ./gossip { Wits }
 import ./help
+import ./muttering
 import ./play
 import ./preview
+import ./results
 import ./screen
 import ./seating { GossipCount }
+import ./story
 import ./swap_words
 
 // Nothing else looks at a secret card. Each of these has a proof of whose card it reads, or is
@@ -15,10 +18,10 @@ claim never uses Game.hand_of except [
   Game.knock,
   preview.doors,
   preview.imagined,
-  screen.suspicions,
+  muttering.suspicions,
   screen.secret_card,
   swap_words.story_line,
-  screen.round_end,
+  results.round_end,
 ]
 
 // The same goes for whether and when a player has swapped, and for making a swap, even in a copy of
@@ -26,7 +29,7 @@ claim never uses Game.hand_of except [
 claim never uses Game.swap_of except [
   preview.doors,
   swap_words.story_line,
-  screen.round_end,
+  results.round_end,
   play.swap_in_private,
 ]
 
@@ -41,11 +44,11 @@ claim never uses Game.knock except [play.human_turn, play.gossip_turn]
 // gossip.
 claim before preview.doors(game) { game.is_human_turn() }
 claim before preview.imagined(game, _) { game.is_human_turn() }
-claim before screen.story(game) { game.is_human_turn() }
-claim never uses swap_words.story_line except [screen.story]
+claim before story.so_far(game) { game.is_human_turn() }
+claim never uses swap_words.story_line except [story.so_far]
 
 // The cards are turned over only after the last door, and until then no gossip's card is shown.
-claim before screen.round_end(game) { game.round.route.size == 6 }
+claim before results.round_end(game) { game.round.route.size == 6 }
 
 claim before screen.secret_card(game, seat) {
   game.round.route.size == 6 or game.players[seat].mind is :human
@@ -59,10 +62,10 @@ claim before screen.secret_card(game, seat) {
       and seating.is_name_of(game.players[seat], line))
 }
 
-claim never uses screen.secret_card except [play.show_card, screen.round_end]
+claim never uses screen.secret_card except [play.show_card, results.round_end]
 
 // Only a gossip mutters, since its guesses say something about its own card.
-claim before screen.suspicions(game, seat) { game.players[seat].mind is :gossip(_) }
+claim before muttering.suspicions(game, seat) { game.players[seat].mind is :gossip(_) }
 
 // The seed decides every card. Unless the players chose it, it's one of too many to try them all
 // against the notice board.
@@ -72,7 +75,7 @@ claim before Game.new(_, _, seed) {
 }
 
 // Nobody is named the winner before the last door of the last round.
-claim before screen.verdict(game) {
+claim before results.verdict(game) {
   game.round.route.size == 6 and game.round_number == game.round_count
 }
 

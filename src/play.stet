@@ -5,9 +5,12 @@ import ./deal { CardIndex }
 import ./game { Game, Player, differs_by_own_card, has_two_people }
 import ./gossip { Wits }
 import ./help
+import ./muttering
 import ./preview
+import ./results
 import ./screen
 import ./seating
+import ./story
 import ./swap_words
 
 // A player quit, or the input ended.
@@ -27,7 +30,7 @@ pub fn run(edit game: Game) {
     game.start_next_round()
   }
 
-  Console.print(screen.verdict(game))
+  Console.print(results.verdict(game))
 }
 
 fn play_round(edit game: Game, edit input: io.Reader) {
@@ -36,7 +39,7 @@ fn play_round(edit game: Game, edit input: io.Reader) {
   // Every knock's retelling is printed.
   claim if succeeds {
     every knocks in 1..=6 {
-      any screen.retelling(now) returned text {
+      any story.retelling(now) returned text {
         now.round.route.size == knocks and Console.print(text) called
       }
     }
@@ -57,7 +60,7 @@ fn play_round(edit game: Game, edit input: io.Reader) {
   Console.print("\n{screen.round_start(game)}")
   while not game.round.is_over() {
     invariant every knocks in 1..=game.round.route.size {
-      any screen.retelling(now) returned text {
+      any story.retelling(now) returned text {
         now.round.route.size == knocks and Console.print(text) called
       }
     }
@@ -68,12 +71,12 @@ fn play_round(edit game: Game, edit input: io.Reader) {
       :gossip(wits) => gossip_turn(edit game, wits)
     }
 
-    Console.print(screen.retelling(game))
+    Console.print(story.retelling(game))
   }
 
   Console.print("")
   for seat in 0..game.players.size { mutter(game, seat) }
-  Console.print(screen.round_end(game))
+  Console.print(results.round_end(game))
 }
 
 // Answers the player's commands until they make a knock that's allowed.
@@ -117,7 +120,7 @@ fn human_turn(edit game: Game, edit input: io.Reader) {
         doors = preview.doors(game)
         Console.print(doors)
       }
-      some(:story) => Console.print(screen.story(game))
+      some(:story) => Console.print(story.so_far(game))
       some(:card) => {
         peek_at_card(game, game.round.seat_to_knock(), edit input)
         if game.is_screen_shared() { Console.print(doors) }
@@ -281,7 +284,7 @@ fn gossip_turn(edit game: Game, wits: Wits) {
 
 fn mutter(game: Game, seat: Size) {
   if game.players[seat].mind is :gossip(:sharp) {
-    for line in screen.suspicions(game, seat) { Console.print(line) }
+    for line in muttering.suspicions(game, seat) { Console.print(line) }
   }
 }
 

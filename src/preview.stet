@@ -1,5 +1,4 @@
-// Shows a person what the open doors would do, in the table of doors and for `try`. As in
-// screen.stet, these are whole lines.
+// Shows a person what the open doors would do, in the table of doors and for `try`.
 import unicode
 import ./game { Game, has_two_people, look_alike, same_secrets }
 import ./neighbors { Neighbor }

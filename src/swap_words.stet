@@ -1,4 +1,4 @@
-// All that the game prints about swapping a card. As in screen.stet, these are whole lines.
+// All that the game prints about swapping a card.
 import ./game { Game, Swap, has_two_people }
 import ./hopes
 import ./screen { letter }
