@@ -1,10 +1,11 @@
 // A whole game: the players, their secret cards and their scores, over several rounds.
 import random { Rng }
 import ./deal { Card, CardIndex, Deal, card_count }
-import ./gossip { Standings, Wits }
+import ./gossip { Wits }
 import ./neighbors { Neighbor }
 import ./round { Round }
 import ./score
+import ./sure_door { Standings, is_sure_by_rule }
 
 pub type Mind = human | gossip(Wits)
 pub data Player { name: Text, mind: Mind }
@@ -152,24 +153,20 @@ pub fn Game.swap(edit self, card: CardIndex) -> Bool {
 
 // Where a gossip would knock, if it had the current turn.
 pub fn Game.gossip_door(self, wits: Wits) -> Neighbor {
-  claim if wits is :sharp and @has_sure_door() { @is_sure_door(result) }
+  claim if wits is :sharp and @has_sure_door() { @is_sure_by_rule(result) }
 
   standings = Standings { totals: @totals, is_last_round: @round_number == @round_count }
   gossip.choose_door(@round, standings, @hands[@round.seat_to_knock()].card, wits)
 }
 
-spec fn Game.has_sure_door(self) -> Bool {
-  any door in @round.deal.street { @is_sure_door(door) }
+// The rule, for the player whose turn it is. It has its own Standings, to check those above.
+spec fn Game.is_sure_by_rule(self, door: Neighbor) -> Bool {
+  standings = Standings { totals: @totals, is_last_round: @round_number == @round_count }
+  is_sure_by_rule(@round, standings, @hands[@round.seat_to_knock()].card, door)
 }
 
-// It's the game's last knock, and this open door wins the game for whoever makes it, however the
-// other cards were dealt.
-spec fn Game.is_sure_door(self, door: Neighbor) -> Bool {
-  @round_number == @round_count
-    and @round.route.size == 5
-    and @round.deal.street.has(door)
-    and not @round.route.has(door)
-    and gossip.wins_at_every_deal(@round, @totals, @hands[@round.seat_to_knock()].card, door)
+spec fn Game.has_sure_door(self) -> Bool {
+  any door in @round.deal.street { @is_sure_by_rule(door) }
 }
 
 // Two games that differ only in who holds which card, in who has swapped and when, and in what

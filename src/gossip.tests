@@ -1,5 +1,6 @@
 import random
 import ./fixtures { draw_round, grabbed_door, round_in_play }
+import ./score
 
 const first_of_many = Standings { totals: [0, 0], is_last_round: false }
 
