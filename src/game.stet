@@ -209,7 +209,7 @@ pub proof fn gossips_never_peek(a: Game, b: Game, wits: Wits) {
 pub proof fn only_a_sure_door_changes_a_knock(a: Game, b: Game, wits: Wits) {
   require identical(a.round, b.round)
   require a.hands[a.round.seat_to_knock()].card == b.hands[b.round.seat_to_knock()].card
-  require wits is :dozy or not (a.has_sure_door() or b.has_sure_door())
+  require wits is :easy or not (a.has_sure_door() or b.has_sure_door())
 
   claim if a.gossip_door(wits) returns door {
     if b.gossip_door(wits) returns other { door == other }

@@ -55,7 +55,7 @@ test "in any seat, a gossip plays for its own card" (seed: Int, player_count: Pl
     last_seat = game.round.seat_at(5)
     card = copy game.card_of(last_seat)
     for door in card.route[..5] { game.knock(door) }
-    game.knock(game.gossip_door(:dozy))
+    game.knock(game.gossip_door(:easy))
     expect game.round.rumor() == card.aim
     if game.is_over() { break }
     game.start_next_round()

@@ -8,9 +8,9 @@ import ./sure_door { Standings }
 import ./suspicion { Theory }
 
 // A sharp gossip plans to the last door, and works against the cards that it suspects its rivals
-// hold, but never passes up a sure win. A dozy one looks two doors ahead, and minds only its own
+// hold, but never passes up a sure win. An easy one looks two doors ahead, and minds only its own
 // card.
-pub type Wits = dozy | sharp
+pub type Wits = easy | sharp
 
 // The lead that a door gives the player whose turn it is, weighed over all the theories.
 fn promise(round: Round, door: Neighbor, possible: [Theory]) -> F64 {
@@ -28,7 +28,7 @@ pub fn choose_door(round: Round, standings: Standings, own_card: CardIndex, wits
   claim round.deal.street.has(result) and not round.route.has(result)
 
   best = match wits {
-    :dozy => {
+    :easy => {
       now = Position.now(round)
       aim = round.deal.cards[own_card].aim
       round.open_doors()

@@ -4,12 +4,12 @@ import ./score
 
 const first_of_many = Standings { totals: [0, 0], is_last_round: false }
 
-test "a dozy gossip with the last knock takes a door that makes its card come true" (seed: Int) {
+test "an easy gossip with the last knock takes a door that makes its card come true" (seed: Int) {
   var round = round_in_play(seed)
   card = round.deal.cards[0]
   for door in card.route[..5] { round.knock(door) }
 
-  expect choose_door(round, first_of_many, 0, :dozy).retell(round.rumor()) == card.aim
+  expect choose_door(round, first_of_many, 0, :easy).retell(round.rumor()) == card.aim
 }
 
 // A gossip's margin over 40 rounds against a player who always grabs the most points at once.
@@ -36,11 +36,11 @@ fn margin_over_grabber(wits: Wits) -> Int {
   margin
 }
 
-test "a sharp gossip beats a hasty player, by more than a dozy one does" {
+test "a sharp gossip beats a hasty player, by more than an easy one does" {
   set_time_limit(120s)
   sharp = margin_over_grabber(:sharp)
-  dozy = margin_over_grabber(:dozy)
-  expect sharp >= 40 and sharp > dozy
+  easy = margin_over_grabber(:easy)
+  expect sharp >= 40 and sharp > easy
 }
 
 // Both cases come up: doors that aren't sure are passed over, and several sure ones are weighed.

@@ -10,7 +10,7 @@ pub const introduction = """
   """
 
 fn advice(players: [Player]) -> Str {
-  if players.any(player => player.mind is :gossip(:dozy)) {
+  if players.any(player => player.mind is :gossip(:easy)) {
     return "Easy gossips mind their own cards, and never guess yours."
   }
 

@@ -83,6 +83,9 @@ const seed_count = 1_000_000_000_000_000_000
 
 type RoundCount = Int where it >= 1
 
+// The comments on Options are printed by --help, so editing one changes what players see. That's
+// the only place where an easy gossip is called dozy.
+
 // By the Last Doorstep: steer a rumor from door to door until it matches your secret card.
 data Options {
   names: List<Text>,      // the people who are playing
@@ -103,7 +106,7 @@ fn main() -> u8 {
     options.names
   }
 
-  wits = if options.easy { Wits.dozy } else { Wits.sharp }
+  wits = if options.easy { Wits.easy } else { Wits.sharp }
   players = seating.arrange(names, options.gossips, wits) catch problem {
     return cli.report(cli.invalid("doorstep", problem.message))
   }

@@ -27,6 +27,22 @@ pub fn replies(arguments: Str, input: Str) -> List<Text> {
   found
 }
 
+test "`--help` lists the options" with scenarios {
+  usage = """
+    usage: doorstep [options] [NAME...]
+    By the Last Doorstep: steer a rumor from door to door until it matches your secret card.
+      NAME         the people who are playing
+      --gossips N  how many computer players join (default: enough to make two players) (0 to 3)
+      --easy       play against dozy gossips, who don't try to thwart you
+      --watch      let the gossips play by themselves
+      --rounds N   how many rumors to spread (default: two for each player) (at least 1)
+      --seed N     deal the same game again, to the same number of players
+      -h, --help
+
+    """
+  expect run_game("--help") == CommandResult { stdout: usage }
+}
+
 test "a table that can't play is refused" with scenarios {
   outcome = run_game(each("Ann --gossips 0", "--gossips 4", "Ann ann", "--watch Ann", "--rounds 0"))
   expect outcome.exit_code == 2

@@ -97,7 +97,7 @@ test "two players play four rounds, with a pause between rounds if any is a pers
   expect not printed.contains("mutters")
 }
 
-test "three dozy gossips play two rounds each, and voice no suspicions" with scenarios {
+test "three easy gossips play two rounds each, and voice no suspicions" with scenarios {
   printed = run_game("--watch --gossips 3 --easy --seed 1").stdout
   expect printed.contains("=== Round 6 of 6 ===") and not printed.contains("mutters")
   for name in Table.three_gossips.names() {

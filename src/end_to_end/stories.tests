@@ -153,7 +153,7 @@ test "at any table, each story repeats what its round has reported, and changes 
   set_time_limit(120s)
   table = each(tables_with_a_person)
   seed = each(0..2)
-  scripts = write_scripts(table, :dozy, 4, seed)
+  scripts = write_scripts(table, :easy, 4, seed)
   expect scripts.any(script => not script.swaps.is_empty())
 
   // The story is asked for before every swap and every knock.
