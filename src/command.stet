@@ -43,6 +43,12 @@ pub fn parse(line: Str, street: [Neighbor]) -> Command? {
   }
 }
 
+// For the prompts at which `quit` is the only command.
+pub fn is_quit(line: [u8]) -> Bool {
+  lowered = line.lower_ascii()
+  lowered.words().list() == ["quit".bytes]
+}
+
 pub type SwapAnswer = card(CardIndex) | keep | quit
 
 // Returns none if the line doesn't answer the question that `swap` asks.

@@ -26,6 +26,19 @@ test "every neighbor can be named as the screen shows them" {
   expect parse(neighbor.title, street) == :knock(neighbor)
 }
 
+expect is_quit(" Quit\t") and not is_quit("quit now") and not is_quit("")
+
+test "`quit` is typed the same way at every prompt" {
+  stray = u8(each(0..=255))
+  for line in [
+    concat([[stray], "quit"]),
+    concat(["QU", [stray], "IT"]),
+    concat(["Quit", [stray]]),
+  ] {
+    expect is_quit(line) == (parse(line.utf8_lossy(), street) is some(:quit))
+  }
+}
+
 test parse_swap_answer {
   "a"      => :card(0)
   " F\t"   => :card(5)

@@ -4,7 +4,10 @@ import ./neighbors { Neighbor, Topic, follow, is_fit_to_open, passed_along }
 import ./rumor { Deed, Person, Place, Rumor, Villager }
 import ./score
 
+// Claims that state a rule of the game write 6 for this on purpose, or 5 for the knocks before the
+// last. They take their number from the rules, so a change here fails their proofs.
 pub const route_length = 6
+
 pub const card_count = 6
 
 // How many routes compete to be each card. More of them make the cards less alike.

@@ -17,6 +17,7 @@ import ./swap_words
 pub type Abandoned {}
 
 // These blank lines scroll a secret away, in a window that's no taller. README.md warns of that.
+// The claims write 100 on purpose, so that a smaller number here fails their proofs.
 const lines_to_hide = 100
 
 pub fn run(edit game: Game) {
@@ -114,6 +115,9 @@ fn human_turn(edit game: Game, edit input: io.Reader) {
       some(:look) => Console.print(doors)
       some(:imagine(route)) => Console.print(preview.imagined(game, route))
       some(:hopes) => Console.print(screen.hope_list(game.round))
+
+      // This refusal needs no privacy. It depends only on which knock this is, which everyone sees,
+      // and reads the same whether or not the player has swapped.
       some(:swap) if game.round.is_players_last_knock() => Console.print(swap_words.too_late)
       some(:swap) => {
         swap_in_private(edit game, edit input)
@@ -256,7 +260,7 @@ fn wait_for_name(edit input: io.Reader, holder: Player) {
   // No wrong answer but `quit` ends the game.
   claim if fails Abandoned(_) {
     last io.Reader.read_line returned answer
-      and (answer is none or answer is some(line) and is_quit(line))
+      and (answer is none or answer is some(line) and command.is_quit(line))
   }
 
   var line = ask(edit input, screen.name_prompt(holder))
@@ -266,7 +270,7 @@ fn wait_for_name(edit input: io.Reader, holder: Player) {
       answer is some(typed) and (typed == line or not seating.is_name_of(holder, typed))
     }
 
-    if is_quit(line) { fail Abandoned {} }
+    if command.is_quit(line) { fail Abandoned {} }
     line = ask(edit input, screen.name_reminder(holder))
   }
 }
@@ -293,12 +297,10 @@ fn ask(edit input: io.Reader, question: Str) -> List<u8> {
   input.read_line() else fail Abandoned {}
 }
 
-fn is_quit(line: [u8]) -> Bool { command.parse(line.utf8_lossy(), street: []) is some(:quit) }
-
 fn pause(edit input: io.Reader, message: Str) {
   // It goes on only when the message has been printed, and then a line has been read.
   claim before io.Reader.read_line(_, _) { Console.print(message) called }
   claim if succeeds { io.Reader.read_line returned some(_) }
 
-  if is_quit(ask(edit input, message)) { fail Abandoned {} }
+  if command.is_quit(ask(edit input, message)) { fail Abandoned {} }
 }

@@ -1,7 +1,6 @@
-// A door is sure if it's certain to win the game for whoever knocks at it. The functions that end
-// in `_by_rule` say just what that means, for proofs, and never run. Those that end in `_by_search`
-// are the code, which is proved to agree with them. Keep the two apart, so that a slip in one
-// shows.
+// A door is sure if it's certain to win the game for whoever knocks at it. The `_by_rule` functions
+// say just what that means, for proofs, and never run. The `_by_search` ones are the code, which is
+// proved to agree with them. Keep the two apart, so that a slip in one shows.
 import ./deal { CardIndex, card_count, route_length }
 import ./neighbors { Neighbor }
 import ./round { Round }
