@@ -1,4 +1,4 @@
-// All that the game prints about swapping a card.
+// What the game prints about a swap: the question, the refusals, the hint and the two reports.
 import ./game { Game, Swap, has_two_people }
 import ./hopes
 import ./screen { letter }
